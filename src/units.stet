@@ -15,3 +15,6 @@ pub const max_frames = 1_000_000
 
 // Frames are numbered from 0.
 pub type Frame = Int where 0 <= it < max_frames
+
+// Frames per second.
+pub type FrameRate = Thousandths where 0 < it <= 1000

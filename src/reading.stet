@@ -1,0 +1,76 @@
+// How long a channel gives its viewers to read a notice.
+import json { Json }
+import unicode
+import ./units { FrameRate, Thousandths }
+
+pub type PerMinute = Int where 1 <= it <= 1_000_000
+pub type Seconds = Thousandths where 0 <= it <= 1_000_000
+
+pub data ReadingTime {
+  words_per_minute: PerMinute,
+  characters_per_minute: PerMinute? = none,  // For languages with no spaces between words.
+  recognition_seconds: Seconds = 0,          // The time to spot the notice, before reading starts.
+  min_seconds: Seconds = 0,
+}
+
+pub ReadingTime is Json
+
+pub data TextSize { words: Size, characters: Size }
+
+// Words are separated by whitespace. Characters are those that a person sees, apart from
+// whitespace.
+pub fn TextSize.measure(text: Str) -> TextSize {
+  words = unicode.words(text)
+  TextSize { words: words.size, characters: words.sum(word => unicode.grapheme_count(word)) }
+}
+
+// Whether a viewer who first has to spot the notice gets through `count` items in this many frames.
+// That is, (frames / rate - recognition) * pace / 60 >= count, with the fractions cleared.
+spec fn gets_through(
+  count: Int,
+  pace: Int,
+  recognition: Seconds,
+  frames: Int,
+  rate: FrameRate,
+) -> Bool {
+  (frames * 1_000_000 - recognition.units * rate.units) * pace >= count * 60_000 * rate.units
+}
+
+// Whether this many frames give a viewer all the time that the channel asks for.
+pub spec fn is_long_enough(
+  time: ReadingTime,
+  size: TextSize,
+  rate: FrameRate,
+  frames: Int,
+) -> Bool {
+  frames >= 1
+    and frames * 1_000_000 >= time.min_seconds.units * rate.units
+    and gets_through(size.words, time.words_per_minute, time.recognition_seconds, frames, rate)
+    and if time.characters_per_minute is some(pace) {
+      gets_through(size.characters, pace, time.recognition_seconds, frames, rate)
+    } else {
+      true
+    }
+}
+
+pub fn ReadingTime.required_frames(self, size: TextSize, rate: FrameRate) -> Int {
+  claim result >= 1
+
+  // It's rounded up: this many frames are enough, and one fewer is not.
+  claim is_long_enough(self, size, rate, result)
+  claim not is_long_enough(self, size, rate, result - 1)
+
+  for_minimum = (@min_seconds.units * rate.units).ceil_div(1_000_000)
+  for_words = @frames_to_read(size.words, @words_per_minute, rate)
+  frames = max(1, max(for_minimum, for_words))
+  pace = @characters_per_minute else return frames
+  max(frames, @frames_to_read(size.characters, pace, rate))
+}
+
+// The sum is kept as one fraction, since rounding its parts separately could ask for a frame too
+// many.
+fn ReadingTime.frames_to_read(self, count: Size, pace: PerMinute, rate: FrameRate) -> Int {
+  numerator = (i128(count) * 60_000 + @recognition_seconds.units * pace) * rate.units
+  denominator = pace * 1_000_000
+  Int((numerator + denominator - 1) / denominator)
+}
