@@ -14,7 +14,7 @@ pub data Layer {
   opacity: Percent = 100,
   first: Frame = 0,
   last: Frame = max_frames - 1,
-  text: Lettering?,
+  text: Lettering? = none,
   keyframes: Keyframes = Keyframes {},
 } where first <= last, "last is before first"
 

@@ -1,0 +1,64 @@
+import ./layer { Lettering }
+
+const picture = Rect { x: 100, y: 50, width: 2000, height: 1000 }
+const box = Rect { x: 500, y: 500, width: 400, height: 100 }
+
+const limits = Limits {
+  min_text_height: 3,  // 30 pixels
+  max_speed: 12.5,     // 5 pixels a frame, at 25 frames a second
+  margins: Margins { top: 1, right: 2, bottom: 3, left: 4 },
+}
+
+const notice = Layer {
+  name: "terms",
+  x: 0,
+  y: 0,
+  width: 400,
+  height: 100,
+  text: Lettering { content: "Terms apply", height: 60 },
+}
+
+test "text shrinks with its box, in either direction" {
+  expect limits.is_large_enough(notice, Rect { ..box, width: 200, height: 50 }, picture)
+  expect not limits.is_large_enough(notice, Rect { ..box, height: 49.999 }, picture)
+  expect not limits.is_large_enough(notice, Rect { ..box, width: 199.999 }, picture)
+}
+
+test "a taller picture needs taller text" {
+  expect limits.is_large_enough(notice, box, Rect { ..picture, height: 2000 })
+  expect not limits.is_large_enough(notice, box, Rect { ..picture, height: 2000.001 })
+}
+
+test "speed is measured along the diagonal, per second" {
+  expect limits.is_still_enough(box, Rect { ..box, x: 497, y: 504 }, picture, 25)
+  expect not limits.is_still_enough(box, Rect { ..box, x: 497, y: 504.001 }, picture, 25)
+  expect not limits.is_still_enough(box, Rect { ..box, x: 497, y: 504 }, picture, 25.001)
+}
+
+test "any one edge can move too fast" {
+  moved = each(
+    Rect { ..box, width: 406 },
+    Rect { ..box, height: 94 },
+    Rect { ..box, x: 494, width: 406 },
+    Rect { ..box, y: 506, height: 94 },
+  )
+  expect not limits.is_still_enough(box, moved, picture, 25)
+}
+
+test "a notice may touch each margin, but not enter it" {
+  safe = Rect { x: 180, y: 60, width: 1880, height: 960 }
+  expect limits.is_clear_of_margins(safe, picture)
+  nudged = each(
+    Rect { ..safe, x: 179.999 },
+    Rect { ..safe, x: 180.001 },
+    Rect { ..safe, y: 59.999 },
+    Rect { ..safe, y: 60.001 },
+  )
+  expect not limits.is_clear_of_margins(nudged, picture)
+}
+
+test "the fastest possible move doesn't overflow" {
+  from = Rect { x: -1_000_000, y: -1_000_000, width: 0, height: 0 }
+  to = Rect { x: 1_000_000, y: 1_000_000, width: 1_000_000, height: 1_000_000 }
+  expect not Limits { ..limits, max_speed: 10_000 }.is_still_enough(from, to, to, 1000)
+}
