@@ -1,0 +1,57 @@
+// Ranges of consecutive frames, and how to find them.
+import json { Json }
+import ./units { Frame, max_frames }
+
+// Both ends are included.
+pub data Span { first: Frame, last: Frame } where first <= last, "last is before first"
+
+pub Span is Json
+
+pub fn Span.size(self) -> Int { @last - @first + 1 }
+pub fn Span.has(self, frame: Int) -> Bool { @first <= frame <= @last }
+
+pub spec fn is_run(flags: [Bool], span: Span) -> Bool {
+  span.last < flags.size and every frame in span.first..=span.last { flags[frame] }
+}
+
+// Whether the span is a run of set flags that can't be made any longer.
+spec fn is_whole_run(flags: [Bool], span: Span) -> Bool {
+  is_run(flags, span)
+    and (span.first == 0 or not flags[span.first - 1])
+    and (span.last == flags.size - 1 or not flags[span.last + 1])
+}
+
+// Returns each run of frames whose flags are set, in order.
+pub fn runs(flags: [Bool]) -> List<Span> {
+  require flags.size <= max_frames
+  claim every span in result { is_whole_run(flags, span) }
+  claim every frame in 0..flags.size { flags[frame] == result.any(span => span.has(frame)) }
+
+  var found = List<Span>(), first = 0
+  for frame, is_set in flags {
+    invariant 0 <= first <= frame and every open in first..frame { flags[open] }
+    invariant if first < frame { frame < flags.size and flags[frame] }
+    invariant if 0 < first < flags.size { not (flags[first - 1] and flags[first]) }
+    invariant every span in found { is_whole_run(flags, span) }
+    invariant every done in 0..first {
+      if flags[done] { found.any(span => span.has(done)) }
+    }
+
+    if is_set and frame + 1 < flags.size and flags[frame + 1] { continue }
+    if is_set { found.push(Span { first, last: frame }) }
+    first = frame + 1
+  }
+
+  found
+}
+
+// Returns the earliest of the longest runs, or none if no flag is set.
+pub fn longest_run(flags: [Bool]) -> Span? {
+  require flags.size <= max_frames
+  claim if result is some(longest) { is_run(flags, longest) }
+  claim every other: Span {
+    if is_run(flags, other) { result is some(longest) and other.size() <= longest.size() }
+  }
+
+  runs(flags).max_by(span => span.size())
+}
