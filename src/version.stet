@@ -1,0 +1,66 @@
+// One crop and one cut of the master, on one channel, and what's wrong with a notice on each frame.
+// A layer is given by its index in `layers`, and a `position` counts the cut's own frames.
+import json { Json }
+import ./cut { Timeline }
+import ./layer { Layer, Pose }
+import ./limits { Limits }
+import ./reading { ReadingTime }
+import ./rect { Rect }
+import ./units { FrameRate }
+
+pub data Version {
+  layers: [Layer],  // From back to front.
+  frame_rate: FrameRate,
+  picture: Rect,
+  timeline: Timeline,
+  limits: Limits,
+  reading_time: ReadingTime,
+}
+
+// A reason that a notice can't be read on a frame.
+pub type Fault = absent | too_small | moving | faint | cropped | in_margin | covered(Obstruction)
+
+// This names the layer that's in the way.
+pub data Obstruction { layer: Text }
+
+pub Fault is Json { tag = :member("kind") }
+
+fn Version.pose(self, layer: Size, position: Size) -> Pose? {
+  @layers[layer].pose_at(@timeline[position])
+}
+
+// Whether any part of the layer is in the picture, even if it's faint or covered.
+pub fn Version.shows(self, layer: Size, position: Size) -> Bool {
+  @layers[layer].shows_in(@picture, @timeline[position])
+}
+
+// This compares with the frame that the viewer just saw, so a jump at a splice is movement. A
+// notice that has just appeared hasn't moved.
+fn Version.is_still(self, notice: Size, position: Size, box: Rect) -> Bool {
+  if position == 0 { return true }
+  before = @pose(notice, position - 1) else return true
+  @limits.is_still_enough(before.box, box, @picture, @frame_rate)
+}
+
+// Returns everything that's wrong with the notice on one frame.
+pub fn Version.faults(self, notice: Size, position: Size) -> List<Fault> {
+  pose = @pose(notice, position) else return [:absent]
+  var faults = List<Fault>()
+  if not @limits.is_large_enough(@layers[notice], pose.box, @picture) { faults.push(:too_small) }
+  if not @is_still(notice, position, pose.box) { faults.push(:moving) }
+  if pose.opacity < @limits.min_opacity { faults.push(:faint) }
+
+  if not @picture.contains(pose.box) {
+    faults.push(:cropped)
+  } else if not @limits.is_clear_of_margins(pose.box, @picture) {
+    faults.push(:in_margin)
+  }
+
+  for above in @layers[notice + 1..] {
+    if above.shows_in(pose.box, @timeline[position]) {
+      faults.push(:covered(Obstruction { layer: above.name }))
+    }
+  }
+
+  faults
+}
