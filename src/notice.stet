@@ -7,6 +7,7 @@ import ./version { Fault, Version }
 
 pub data NoticeReport {
   notice: Text,
+  claims: List<Text>,  // The claims in this version that call for the notice.
   required_frames: Int,
   longest_readable: Span?,
   extra_frames: Int,  // How much longer `longest_readable` has to be. It's 0 if the notice passes.
@@ -21,7 +22,7 @@ pub NoticeReport is Json { writes_null = true }
 pub fn NoticeReport.passes(self) -> Bool { @extra_frames == 0 }
 
 // The notice has to be a layer that has text.
-pub fn check_notice(version: Version, notice: Size) -> NoticeReport {
+pub fn check_notice(version: Version, notice: Size, take claims: List<Text>) -> NoticeReport {
   required = required_frames(version, notice)
   readable = List.filled_by(version.timeline.size, at => version.faults(notice, at).is_empty())
   longest = longest_run(readable)
@@ -29,6 +30,7 @@ pub fn check_notice(version: Version, notice: Size) -> NoticeReport {
 
   NoticeReport {
     notice: version.layers[notice].name,
+    claims,
     required_frames: required,
     longest_readable: longest,
     extra_frames,

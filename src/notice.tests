@@ -8,7 +8,7 @@ const under_logo: Fault = :covered(Obstruction { layer: "logo" })
 
 // The notice is the first layer. The sample terms take 4 frames to read.
 fn report_on(layers: [Layer], timeline: Timeline = ten_frames) -> NoticeReport {
-  check_notice(version_of(layers, timeline), 0)
+  check_notice(version_of(layers, timeline), 0, [])
 }
 
 fn NoticeReport.ranges(self) -> List<(Fault, Int, Int)> {
@@ -18,6 +18,7 @@ fn NoticeReport.ranges(self) -> List<(Fault, Int, Int)> {
 test "a notice passes with exactly its reading time" {
   expect report_on([Layer { ..terms, first: 6 }]) == NoticeReport {
     notice: "terms",
+    claims: [],
     required_frames: 4,
     longest_readable: Span { first: 6, last: 9 },
     extra_frames: 0,

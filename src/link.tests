@@ -1,0 +1,55 @@
+import ./cut { Timeline }
+import ./layer { Layer }
+import ./samples { offer, terms, version_of }
+
+const offer_needs_terms = Link { claim_layer: "offer", notice: "terms" }
+
+// Returns each required notice, with the extra frames that it needs.
+fn shortfalls(
+  layers: [Layer],
+  timeline: Timeline,
+  links: [Link] = [offer_needs_terms],
+) -> List<(Text, Int)> {
+  check_links(version_of(layers, timeline), links)
+    .map(report => (report.notice, report.extra_frames))
+}
+
+test "a cut that keeps one frame of a claim has to keep its notice" {
+  layers = [Layer { ..offer, last: 2 }, Layer { ..terms, first: 6 }]
+  expect shortfalls(layers, [2, 3, 4, 5]) == [("terms", 4)]
+  expect shortfalls(layers, [2, 6, 7, 8, 9]) == [("terms", 0)]
+  expect shortfalls(layers, [3, 4, 5, 6]) == []
+}
+
+test "a faint, covered or mostly cropped claim is kept" {
+  expect shortfalls([Layer { ..offer, opacity: 0.001 }, terms], [0]) == [("terms", 3)]
+  expect shortfalls([offer, Layer { ..offer, name: "lid" }, terms], [0]) == [("terms", 3)]
+  expect shortfalls([Layer { ..offer, x: 99.999 }, terms], [0]) == [("terms", 3)]
+}
+
+test "a claim that's never in the picture needs no notice" {
+  unseen = each(Layer { ..offer, x: 100 }, Layer { ..offer, opacity: 0 })
+  expect shortfalls([unseen, terms], [0]) == []
+}
+
+test "a link with no claim always applies" {
+  expect shortfalls([terms], [0], [Link { notice: "terms" }]) == [("terms", 3)]
+}
+
+test "a claim may need several notices" {
+  layers = [offer, terms, Layer { ..terms, name: "rate", y: 50, last: 1 }]
+  links = [Link { claim_layer: "offer", notice: "rate" }, offer_needs_terms]
+  expect shortfalls(layers, [0, 1, 2, 3], links) == [("terms", 0), ("rate", 2)]
+}
+
+test "a shared notice is reported once, with the claims that were kept" {
+  layers = [
+    offer,
+    Layer { ..offer, name: "price" },
+    Layer { ..offer, name: "gift", first: 5 },
+    terms,
+  ]
+  links = ["offer", "gift", "price"].map(name => Link { claim_layer: name, notice: "terms" })
+  [report] = check_links(version_of(layers, [0]), links) else panic("there's one notice")
+  expect report.claims == ["offer", "price"]
+}
