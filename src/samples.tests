@@ -1,4 +1,5 @@
-// Small layers and versions that several modules' tests start from.
+// Small layers, versions and a campaign that several modules' tests start from.
+import ./campaign { Campaign }
 import ./cut { Timeline }
 import ./layer { Layer, Lettering }
 import ./limits { Limits, Margins }
@@ -31,3 +32,7 @@ pub fn version_of(layers: [Layer], timeline: Timeline) -> Version {
     reading_time: ReadingTime { words_per_minute: 600 },
   }
 }
+
+pub const broadband_json: [u8] = embed "../examples/broadband.json"
+
+pub fn broadband() -> Campaign { Campaign.parse(broadband_json) }

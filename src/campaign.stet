@@ -1,0 +1,139 @@
+// All that a designer supplies: a master, and the shapes, lengths and channels that it's made for.
+import json { Json }
+import ./cut { Cut }
+import ./layer { Layer }
+import ./limits { Limits }
+import ./link { Link }
+import ./reading { ReadingTime, TextSize }
+import ./rect { Rect }
+import ./units { FrameRate, Length, PositiveLength, max_frames }
+
+pub data Campaign {
+  master: Master,
+  links: List<Link>,
+  crops: List<Crop>,
+  cuts: List<Cut>,
+  channels: List<Channel>,
+}
+
+// The advertisement that every version is made from.
+pub data Master {
+  width: PositiveLength,
+  height: PositiveLength,
+  frame_rate: FrameRate,
+  frames: FrameCount,
+  layers: List<Layer>,  // From back to front.
+}
+
+pub type FrameCount = Int where 1 <= it <= max_frames
+
+pub data Crop { name: Text, x: Length, y: Length, width: PositiveLength, height: PositiveLength }
+
+// A channel runs each of its cuts in each of its crops. Without a list, it runs all that there are.
+pub data Channel {
+  name: Text,
+  crops: List<Text>? = none,
+  cuts: List<Text>? = none,
+  limits: Limits,
+  reading_time: ReadingTime,
+}
+
+pub Campaign is Json
+
+// An unknown field is refused, since a misspelled rule would otherwise go unchecked.
+pub fn Campaign.parse(source: [u8]) -> Campaign { json.decode_strict<Campaign>(source) }
+
+pub fn Crop.picture(self) -> Rect { Rect { x: @x, y: @y, width: @width, height: @height } }
+
+pub fn Channel.runs_crop(self, crop: Crop) -> Bool { @crops?.has(crop.name) else true }
+pub fn Channel.runs_cut(self, cut: Cut) -> Bool { @cuts?.has(cut.name) else true }
+
+pub type Part = layer | crop | cut | channel
+
+// A way in which a campaign's parts don't fit together. Each Text is a part's name.
+pub type Mistake =
+  | none_given(Part)
+  | duplicate(Part, Text)
+  | unknown(Part, Text)
+  | unused(Part, Text)
+  | outside_master(Part, Text)
+  | idle_channel(Text)
+  | notice_without_text(Text)
+  | own_notice(Text)
+
+pub fn Mistake.message(self) -> Text {
+  match self {
+    :none_given(part) => "at least one {part.name} is needed"
+    :duplicate(part, name) => "two {part.name}s are named \"{name}\""
+    :unknown(part, name) => "there's no {part.name} named \"{name}\""
+    :unused(part, name) => "no channel runs the {part.name} \"{name}\", so it wouldn't be checked"
+    :outside_master(part, name) => "the {part.name} \"{name}\" reaches outside the master"
+    :idle_channel(name) => "the channel \"{name}\" needs at least one crop and one cut"
+    :notice_without_text(name) => "the notice \"{name}\" has no text"
+    :own_notice(name) => "the claim \"{name}\" can't be its own notice"
+  }
+}
+
+// Fails with the first Mistake that it finds.
+pub fn Campaign.validate(self) {
+  if @crops.is_empty() { fail Mistake.none_given(:crop) }
+  if @cuts.is_empty() { fail Mistake.none_given(:cut) }
+  if @channels.is_empty() { fail Mistake.none_given(:channel) }
+
+  refuse_duplicates(:layer, @master.layers.map(layer => layer.name))
+  refuse_duplicates(:crop, @crops.map(crop => crop.name))
+  refuse_duplicates(:cut, @cuts.map(cut => cut.name))
+  refuse_duplicates(:channel, @channels.map(channel => channel.name))
+
+  for link in @links { @validate_link(link) }
+  for channel in @channels { @validate_channel(channel) }
+  for crop in @crops { @validate_crop(crop) }
+  for cut in @cuts { @validate_cut(cut) }
+}
+
+fn refuse_duplicates(part: Part, names: [Text]) {
+  var seen = Set<Text>()
+  for name in names {
+    if seen.has(name) { fail Mistake.duplicate(part, name) }
+    seen.add(name)
+  }
+}
+
+fn Campaign.validate_link(self, link: Link) {
+  notice = @master.layers.first_where(layer => layer.name == link.notice)
+    else fail Mistake.unknown(:layer, link.notice)
+  has_words = notice.text is some(text) and TextSize.measure(text.content).words > 0
+  if not has_words { fail Mistake.notice_without_text(link.notice) }
+
+  name = link.claim_layer else return
+  if not @master.layers.any(layer => layer.name == name) { fail Mistake.unknown(:layer, name) }
+  if name == link.notice { fail Mistake.own_notice(name) }
+}
+
+fn Campaign.validate_channel(self, channel: Channel) {
+  for name in channel.crops else [] {
+    if not @crops.any(crop => crop.name == name) { fail Mistake.unknown(:crop, name) }
+  }
+
+  for name in channel.cuts else [] {
+    if not @cuts.any(cut => cut.name == name) { fail Mistake.unknown(:cut, name) }
+  }
+
+  has_versions =
+    @crops.any(crop => channel.runs_crop(crop)) and @cuts.any(cut => channel.runs_cut(cut))
+  if not has_versions { fail Mistake.idle_channel(channel.name) }
+}
+
+fn Campaign.validate_crop(self, crop: Crop) {
+  canvas = Rect { x: 0, y: 0, width: @master.width, height: @master.height }
+  if not canvas.contains(crop.picture()) { fail Mistake.outside_master(:crop, crop.name) }
+  if not @channels.any(channel => channel.runs_crop(crop)) { fail Mistake.unused(:crop, crop.name) }
+}
+
+fn Campaign.validate_cut(self, cut: Cut) {
+  if cut.segments.any(segment => segment.last >= @master.frames) {
+    fail Mistake.outside_master(:cut, cut.name)
+  }
+
+  if not @channels.any(channel => channel.runs_cut(cut)) { fail Mistake.unused(:cut, cut.name) }
+}

@@ -1,0 +1,57 @@
+import ./layer { Lettering }
+import ./samples { broadband }
+import ./span { Span }
+
+// Returns what's wrong with the example after a change to it.
+fn complaint(change: fn(edit Campaign)) -> Text? {
+  var campaign = broadband()
+  change(edit campaign)
+  campaign.validate() catch mistake { return mistake.message() }
+  none
+}
+
+test "the example is valid" { broadband().validate() }
+
+test "a campaign needs something to check" {
+  expect complaint(c => c.crops.clear()) == "at least one crop is needed"
+  expect complaint(c => c.cuts.clear()) == "at least one cut is needed"
+  expect complaint(c => c.channels.clear()) == "at least one channel is needed"
+
+  idle = `the channel "social" needs at least one crop and one cut`
+  expect complaint(c => c.channels[1].crops = List<Text>()) == idle
+  expect complaint(c => c.channels[1].cuts = List<Text>()) == idle
+}
+
+test "names are unique" {
+  expect complaint(c => c.master.layers[0].name = "terms") == `two layers are named "terms"`
+  expect complaint(c => c.crops[2].name = "wide") == `two crops are named "wide"`
+  expect complaint(c => c.cuts[2].name = "6s") == `two cuts are named "6s"`
+  expect complaint(c => c.channels[1].name = "tv") == `two channels are named "tv"`
+}
+
+test "a misspelled name is refused" {
+  expect complaint(c => c.links[0].notice = "term") == `there's no layer named "term"`
+  expect complaint(c => c.links[0].claim_layer = "Offer") == `there's no layer named "Offer"`
+  expect complaint(c => c.crops[2].name = "9:16") == `there's no crop named "tall"`
+  expect complaint(c => c.cuts[0].name = "full") == `there's no cut named "15s"`
+}
+
+test "a crop or a cut that no channel runs is refused" {
+  expect complaint(c => c.channels.truncate(1))
+    == `no channel runs the crop "square", so it wouldn't be checked`
+  expect complaint(c => c.channels[0].cuts = c.channels[1].cuts)
+    == `no channel runs the cut "6s", so it wouldn't be checked`
+}
+
+test "crops and cuts stay inside the master" {
+  expect complaint(c => c.crops[0].x = 0.001) == `the crop "wide" reaches outside the master`
+  expect complaint(c => c.cuts[1].segments = [Span { first: 9, last: 375 }])
+    == `the cut "6s" reaches outside the master`
+}
+
+test "a notice has words, and isn't its own claim" {
+  blank = Lettering { content: " \u{a0}", height: 30 }
+  expect complaint(c => c.master.layers[2].text = blank) == `the notice "terms" has no text`
+  expect complaint(c => c.links[0].notice = "router") == `the notice "router" has no text`
+  expect complaint(c => c.links[0].notice = "offer") == `the claim "offer" can't be its own notice`
+}
