@@ -1,0 +1,26 @@
+import ./samples { broadband }
+import ./smallprint { check_campaign }
+
+test "every other kind of failure has its words" {
+  var campaign = broadband()
+  campaign.links[0].claim_layer = none
+  campaign.master.layers[2].first = 1
+  campaign.master.layers[2].keyframes.opacity[0].value = 1
+  campaign.channels[0].limits.min_text_height = 4
+  campaign.channels[0].limits.margins.left = 30
+  expect summarize(check_campaign(campaign)).lines()[..7] == [
+    "FAIL tv / wide / 15s",
+    "  terms (always required): takes 88 frames, never readable, needs 88 more",
+    "    frame 0: not shown",
+    "    frames 1-274: too small",
+    "    frames 1-109: too faint",
+    "    frames 1-274: in the channel's margin",
+    "    frames 101-110: moving too fast",
+  ]
+}
+
+test "a name can't add a line to the report" {
+  var campaign = broadband()
+  campaign.channels[0].name = "tv\nPASS"
+  expect summarize(check_campaign(campaign)).starts_with("PASS tv\u{fffd}PASS / wide / 15s\n")
+}
