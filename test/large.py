@@ -1,0 +1,51 @@
+#!/usr/bin/env python3
+# Runs the built program on the longest master that it allows, and on a campaign of many versions.
+import json
+import os
+import subprocess
+import time
+
+
+def campaign(frames, props, crops, cuts, channels):
+    """Props drift over the top of the picture, and a logo covers the terms on the middle frame."""
+    box = {"x": 500, "y": 900, "width": 600, "height": 60}
+    drift = [{"frame": at * (frames - 1) // 20, "value": at % 2 * 1800, "easing": "ease_in_out"}
+             for at in range(21)]
+    layers = [{"name": "terms", **box, "text": {"content": "Terms apply", "height": 40}},
+              {"name": "logo", **box, "first": frames // 2, "last": frames // 2}]
+    layers += [{"name": f"prop {n}", **box, "y": 0, "keyframes": {"x": drift}} for n in range(props)]
+    return {
+        "master": {"width": 1920, "height": 1080, "frame_rate": 50, "frames": frames,
+                   "layers": layers},
+        "links": [{"claim": "prop 0", "notice": "terms"}],
+        "crops": [{"name": f"crop {n}", "x": n, "y": 0, "width": 1440, "height": 1080}
+                  for n in range(crops)],
+        "cuts": [{"name": f"cut {n}", "segments": [{"first": 0, "last": frames - 1 - n}]}
+                 for n in range(cuts)],
+        "channels": [{"name": f"channel {n}", "limits": {"min_text_height": 3},
+                      "reading_time": {"words_per_minute": 300, "min_seconds": frames // 50}}
+                     for n in range(channels)],
+    }
+
+
+def check(frames, props, crops=1, cuts=1, channels=1):
+    source = json.dumps(campaign(frames, props, crops, cuts, channels))
+    started = time.monotonic()
+    run = subprocess.run([os.environ["PROGRAM"], "--json"], input=source, text=True,
+                         capture_output=True)
+    seconds = time.monotonic() - started
+    assert run.returncode == 1, run.stderr
+
+    versions = json.loads(run.stdout)["versions"]
+    assert len(versions) == crops * cuts * channels
+    middle = {"first": frames // 2, "last": frames // 2}
+    for version in versions:
+        [notice] = version["notices"]
+        assert notice["extra_frames"] == frames // 2, notice
+        assert notice["failures"] == [{"fault": {"kind": "covered", "layer": "logo"},
+                                       "frames": middle, "master_frames": [middle]}], notice
+    print(f"{len(versions)} versions, {frames} frames, {props} props: {seconds:.1f} s")
+
+
+check(frames=1_000_000, props=20)
+check(frames=3000, props=200, crops=5, cuts=5, channels=4)
