@@ -42,8 +42,32 @@ fn Version.is_still(self, notice: Size, position: Size, box: Rect) -> Bool {
   @limits.is_still_enough(before.box, box, @picture, @frame_rate)
 }
 
+// A frame counts as readable only when every condition holds at once.
+pub spec fn is_readable(version: Version, notice: Size, position: Size) -> Bool {
+  layer = version.layers[notice]
+  frame = version.timeline[position]
+  pose = layer.pose_at(frame) else return false
+  has_jumped = position > 0
+    and layer.pose_at(version.timeline[position - 1]) is some(before)
+    and not version.limits.is_still_enough(
+      before.box, pose.box, version.picture, version.frame_rate,
+    )
+
+  version.limits.is_large_enough(layer, pose.box, version.picture)
+    and not has_jumped
+    and pose.opacity >= version.limits.min_opacity
+    and version.picture.contains(pose.box)
+    and version.limits.is_clear_of_margins(pose.box, version.picture)
+    and every above in notice + 1..version.layers.size {
+      not version.layers[above].shows_in(pose.box, frame)
+    }
+}
+
 // Returns everything that's wrong with the notice on one frame.
 pub fn Version.faults(self, notice: Size, position: Size) -> List<Fault> {
+  require notice < @layers.size, position < @timeline.size
+  claim result.is_empty() == is_readable(self, notice, position)
+
   pose = @pose(notice, position) else return [:absent]
   var faults = List<Fault>()
   if not @limits.is_large_enough(@layers[notice], pose.box, @picture) { faults.push(:too_small) }
