@@ -1,9 +1,9 @@
 // Steps through a version's frames, and says whether one notice can be read for long enough.
 import json { Json }
 import ./cut { master_spans }
-import ./reading { TextSize }
-import ./span { Span, longest_run, runs }
-import ./version { Fault, Version }
+import ./reading { TextSize, is_long_enough }
+import ./span { Span, is_run, longest_run, runs }
+import ./version { Fault, Version, is_readable }
 
 pub data NoticeReport {
   notice: Text,
@@ -20,11 +20,50 @@ pub data Failure { fault: Fault, frames: Span, master_frames: List<Span> }
 pub NoticeReport is Json { writes_null = true }
 
 pub fn NoticeReport.passes(self) -> Bool { @extra_frames == 0 }
+pub fn NoticeReport.readable_frames(self) -> Int { @longest_readable?.size() else 0 }
+
+spec fn is_readable_throughout(version: Version, notice: Size, span: Span) -> Bool {
+  span.last < version.timeline.size
+    and every position in span.first..=span.last { is_readable(version, notice, position) }
+}
+
+spec fn is_enough_time(version: Version, notice: Size, frames: Int) -> Bool {
+  version.layers[notice].text is some(text)
+    and is_long_enough(
+      version.reading_time,
+      TextSize.measure(text.content),
+      version.frame_rate,
+      frames,
+    )
+}
+
+// Whether one unbroken stretch of readable frames lasts for the notice's whole reading time.
+pub spec fn can_be_read(version: Version, notice: Size) -> Bool {
+  any span: Span {
+    is_readable_throughout(version, notice, span) and is_enough_time(version, notice, span.size())
+  }
+}
 
 // The notice has to be a layer that has text.
 pub fn check_notice(version: Version, notice: Size, take claims: List<Text>) -> NoticeReport {
+  require notice < version.layers.size
+  claim result.passes() == can_be_read(version, notice)
+  claim if result.longest_readable is some(span) { is_readable_throughout(version, notice, span) }
+  claim every span: Span {
+    if is_readable_throughout(version, notice, span) { span.size() <= result.readable_frames() }
+  }
+
+  // The extra frames are enough, and one fewer is not.
+  claim is_enough_time(version, notice, result.readable_frames() + result.extra_frames)
+  claim result.passes()
+    or not is_enough_time(version, notice, result.readable_frames() + result.extra_frames - 1)
+
   required = required_frames(version, notice)
   readable = List.filled_by(version.timeline.size, at => version.faults(notice, at).is_empty())
+  prove every span: Span {
+    is_run(readable, span) == is_readable_throughout(version, notice, span)
+  }
+
   longest = longest_run(readable)
   extra_frames = max(required - (longest?.size() else 0), 0)
 
@@ -39,6 +78,11 @@ pub fn check_notice(version: Version, notice: Size, take claims: List<Text>) -> 
 }
 
 fn required_frames(version: Version, notice: Size) -> Int {
+  claim result >= 1
+  claim every frames: Int {
+    is_enough_time(version, notice, frames) == (frames >= result)
+  }
+
   text = version.layers[notice].text else panic("a notice has text")
   version.reading_time.required_frames(TextSize.measure(text.content), version.frame_rate)
 }

@@ -59,6 +59,9 @@ pub fn ReadingTime.required_frames(self, size: TextSize, rate: FrameRate) -> Int
   // It's rounded up: this many frames are enough, and one fewer is not.
   claim is_long_enough(self, size, rate, result)
   claim not is_long_enough(self, size, rate, result - 1)
+  claim every frames: Int {
+    is_long_enough(self, size, rate, frames) == (frames >= result)
+  }
 
   for_minimum = (@min_seconds.units * rate.units).ceil_div(1_000_000)
   for_words = @frames_to_read(size.words, @words_per_minute, rate)
