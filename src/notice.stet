@@ -47,7 +47,12 @@ pub spec fn can_be_read(version: Version, notice: Size) -> Bool {
 // The notice has to be a layer that has text.
 pub fn check_notice(version: Version, notice: Size, take claims: List<Text>) -> NoticeReport {
   require notice < version.layers.size
+  claim result.notice == version.layers[notice].name
   claim result.passes() == can_be_read(version, notice)
+  claim if result.passes() {
+    any frame in version.timeline { version.layers[notice].shows_in(version.picture, frame) }
+  }
+
   claim if result.longest_readable is some(span) { is_readable_throughout(version, notice, span) }
   claim every span: Span {
     if is_readable_throughout(version, notice, span) { span.size() <= result.readable_frames() }
