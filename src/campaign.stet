@@ -74,8 +74,28 @@ pub fn Mistake.message(self) -> Text {
   }
 }
 
+// Whether every link names real layers, and every crop and every cut is part of some version.
+pub spec fn leaves_nothing_out(campaign: Campaign) -> Bool {
+  (every link in campaign.links { names_real_layers(link, campaign.master.layers) })
+    and (every channel in campaign.channels { has_versions(campaign, channel) })
+    and (every crop in campaign.crops { campaign.channels.any(channel => channel.runs_crop(crop)) })
+    and (every cut in campaign.cuts { campaign.channels.any(channel => channel.runs_cut(cut)) })
+}
+
+spec fn names_real_layers(link: Link, layers: [Layer]) -> Bool {
+  if link.claim_layer is some(name) and not layers.any(layer => layer.name == name) { return false }
+  layers.any(layer => layer.name == link.notice)
+}
+
+spec fn has_versions(campaign: Campaign, channel: Channel) -> Bool {
+  (any crop in campaign.crops { channel.runs_crop(crop) })
+    and (any cut in campaign.cuts { channel.runs_cut(cut) })
+}
+
 // Fails with the first Mistake that it finds.
 pub fn Campaign.validate(self) {
+  claim if succeeds { leaves_nothing_out(self) }
+
   if @crops.is_empty() { fail Mistake.none_given(:crop) }
   if @cuts.is_empty() { fail Mistake.none_given(:cut) }
   if @channels.is_empty() { fail Mistake.none_given(:channel) }
@@ -100,6 +120,8 @@ fn refuse_duplicates(part: Part, names: [Text]) {
 }
 
 fn Campaign.validate_link(self, link: Link) {
+  claim if succeeds { names_real_layers(link, @master.layers) }
+
   notice = @master.layers.first_where(layer => layer.name == link.notice)
     else fail Mistake.unknown(:layer, link.notice)
   has_words = notice.text is some(text) and TextSize.measure(text.content).words > 0
@@ -119,9 +141,9 @@ fn Campaign.validate_channel(self, channel: Channel) {
     if not @cuts.any(cut => cut.name == name) { fail Mistake.unknown(:cut, name) }
   }
 
-  has_versions =
+  runs_something =
     @crops.any(crop => channel.runs_crop(crop)) and @cuts.any(cut => channel.runs_cut(cut))
-  if not has_versions { fail Mistake.idle_channel(channel.name) }
+  if not runs_something { fail Mistake.idle_channel(channel.name) }
 }
 
 fn Campaign.validate_crop(self, crop: Crop) {
