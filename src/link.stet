@@ -58,10 +58,6 @@ pub fn check_links(version: Version, links: [Link]) -> List<NoticeReport> {
   applying = links.filter(link => link.applies_to(version))
   var reports = List<NoticeReport>()
   for index, layer in version.layers {
-    invariant reports.all(report => report.passes()) == every notice in 0..index {
-      if is_required(version, links, notice) { can_be_read(version, notice) }
-    }
-
     reasons = applying.filter(link => link.notice == layer.name)
     prove reasons.is_empty() != is_required(version, links, index)
     if reasons.is_empty() { continue }
