@@ -59,6 +59,7 @@ pub type Mistake =
   | outside_master(Part, Text)
   | idle_channel(Text)
   | notice_without_text(Text)
+  | overflowing_notice(Text)
   | own_notice(Text)
 
 pub fn Mistake.message(self) -> Text {
@@ -70,6 +71,7 @@ pub fn Mistake.message(self) -> Text {
     :outside_master(part, name) => "the {part.name} \"{name}\" reaches outside the master"
     :idle_channel(name) => "the channel \"{name}\" needs at least one crop and one cut"
     :notice_without_text(name) => "the notice \"{name}\" has no text"
+    :overflowing_notice(name) => "the notice \"{name}\" has letters that are taller than its box"
     :own_notice(name) => "the claim \"{name}\" can't be its own notice"
   }
 }
@@ -124,8 +126,11 @@ fn Campaign.validate_link(self, link: Link) {
 
   notice = @master.layers.first_where(layer => layer.name == link.notice)
     else fail Mistake.unknown(:layer, link.notice)
-  has_words = notice.text is some(text) and TextSize.measure(text.content).words > 0
-  if not has_words { fail Mistake.notice_without_text(link.notice) }
+  text = notice.text else fail Mistake.notice_without_text(link.notice)
+  if TextSize.measure(text.content).words == 0 { fail Mistake.notice_without_text(link.notice) }
+
+  // Only the box is checked for cropping and overlap, so letters outside it could be lost unseen.
+  if text.height > notice.height { fail Mistake.overflowing_notice(link.notice) }
 
   name = link.claim_layer else return
   if not @master.layers.any(layer => layer.name == name) { fail Mistake.unknown(:layer, name) }

@@ -55,3 +55,9 @@ test "a notice has words, and isn't its own claim" {
   expect complaint(c => c.links[0].notice = "router") == `the notice "router" has no text`
   expect complaint(c => c.links[0].notice = "offer") == `the claim "offer" can't be its own notice`
 }
+
+test "a notice's letters fit in its box" {
+  expect complaint(c => c.master.layers[2].height = 34) is none
+  expect complaint(c => c.master.layers[2].height = 33.999)
+    == `the notice "terms" has letters that are taller than its box`
+}
