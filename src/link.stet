@@ -61,7 +61,8 @@ pub fn check_links(version: Version, links: [Link]) -> List<NoticeReport> {
     reasons = applying.filter(link => link.notice == layer.name)
     prove reasons.is_empty() != is_required(version, links, index)
     if reasons.is_empty() { continue }
-    reports.push(check_notice(version, index, reasons.filter_map(link => link.claim_layer)))
+    claims = Set.of(reasons.filter_map(link => link.claim_layer))
+    reports.push(check_notice(version, index, claims.keys()))
   }
 
   reports

@@ -49,7 +49,8 @@ test "a shared notice is reported once, with the claims that were kept" {
     Layer { ..offer, name: "gift", first: 5 },
     terms,
   ]
-  links = ["offer", "gift", "price"].map(name => Link { claim_layer: name, notice: "terms" })
+  links =
+    ["offer", "gift", "price", "offer"].map(name => Link { claim_layer: name, notice: "terms" })
   [report] = check_links(version_of(layers, [0]), links) else panic("there's one notice")
   expect report.claims == ["offer", "price"]
 }
