@@ -58,6 +58,9 @@ pub fn check_notice(version: Version, notice: Size, take claims: List<Text>) -> 
     if is_readable_throughout(version, notice, span) { span.size() <= result.readable_frames() }
   }
 
+  claim is_enough_time(version, notice, result.required_frames)
+  claim not is_enough_time(version, notice, result.required_frames - 1)
+
   // The extra frames are enough, and one fewer is not.
   claim is_enough_time(version, notice, result.readable_frames() + result.extra_frames)
   claim result.passes()
