@@ -16,3 +16,13 @@
 6. None of my crops, cuts or links goes unchecked, even if I misspell something.
 
 ## Other rules
+- A notice that has just appeared hasn't moved. The frame on which a sliding notice arrives has.
+- A layer with no opacity, width or height isn't shown, so it covers nothing and keeps no claim.
+- A notice that's cut off by the crop isn't also reported as being in the margin.
+- A notice takes at least one frame to read.
+- A notice that several claims share is timed and reported once.
+- A cut may reorder or repeat the master's frames.
+- A layer's frames and keyframes may run past the end of the master.
+- Versions are listed by channel, then crop, then cut, in the order of the campaign's own lists. Notices are listed from back to front, and failing ranges by their first frame.
+- A campaign with no links passes, and each version says that no notice is required.
+- Control characters in a name are replaced in the plain report.
