@@ -7,8 +7,22 @@ pub data Span { first: Frame, last: Frame } where first <= last, "last is before
 
 pub Span is Json
 
-pub fn Span.size(self) -> Int { @last - @first + 1 }
-pub fn Span.has(self, frame: Int) -> Bool { @first <= frame <= @last }
+// The frames that the spans hold, one span after another.
+pub spec fn frames_of(spans: [Span]) -> List<Int> {
+  spans.flat_map(span => range_list(span.first, span.last + 1))
+}
+
+pub fn Span.size(self) -> Int {
+  claim result == frames_of([self]).size
+
+  @last - @first + 1
+}
+
+pub fn Span.has(self, frame: Int) -> Bool {
+  claim result == any held in @first..=@last { held == frame }
+
+  @first <= frame <= @last
+}
 
 pub spec fn is_run(flags: [Bool], span: Span) -> Bool {
   span.last < flags.size and every frame in span.first..=span.last { flags[frame] }
