@@ -45,8 +45,18 @@ pub fn Campaign.parse(source: [u8]) -> Campaign { json.decode_strict<Campaign>(s
 
 pub fn Crop.picture(self) -> Rect { Rect { x: @x, y: @y, width: @width, height: @height } }
 
-pub fn Channel.runs_crop(self, crop: Crop) -> Bool { @crops?.has(crop.name) else true }
-pub fn Channel.runs_cut(self, cut: Cut) -> Bool { @cuts?.has(cut.name) else true }
+pub fn Channel.runs_crop(self, crop: Crop) -> Bool {
+  // Only a list that leaves a crop out lets a channel skip it. The same goes for a cut.
+  claim result != (@crops is some(names) and every name in names { name != crop.name })
+
+  @crops?.has(crop.name) else true
+}
+
+pub fn Channel.runs_cut(self, cut: Cut) -> Bool {
+  claim result != (@cuts is some(names) and every name in names { name != cut.name })
+
+  @cuts?.has(cut.name) else true
+}
 
 pub type Part = layer | crop | cut | channel
 

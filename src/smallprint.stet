@@ -4,6 +4,8 @@ import ./campaign { Campaign, Channel, Crop, leaves_nothing_out }
 import ./cut { Cut }
 import ./link { check_links, keeps_its_notices }
 import ./notice { NoticeReport }
+import ./rect { Rect }
+import ./span { frames_of }
 import ./version { Version }
 
 pub data Report { passes: Bool, versions: List<VersionReport> }
@@ -57,6 +59,12 @@ fn check_crop(campaign: Campaign, channel: Channel, crop: Crop) -> List<VersionR
 }
 
 fn make_version(campaign: Campaign, channel: Channel, crop: Crop, cut: Cut) -> Version {
+  // The other claims here call this function, so these tie it to what the designer supplied.
+  claim result.layers == campaign.master.layers and result.frame_rate == campaign.master.frame_rate
+  claim result.picture == Rect { x: crop.x, y: crop.y, width: crop.width, height: crop.height }
+  claim result.timeline == frames_of(cut.segments)
+  claim result.limits == channel.limits and result.reading_time == channel.reading_time
+
   Version {
     layers: campaign.master.layers,
     frame_rate: campaign.master.frame_rate,

@@ -1,5 +1,6 @@
 import ./campaign { Mistake }
 import ./samples { broadband }
+import ./units { FrameRate }
 
 fn summary(version: VersionReport) -> Text {
   extra = version.notices.map(notice => notice.extra_frames)
@@ -38,4 +39,20 @@ test "a campaign with a mistake gets no verdict" {
   var campaign = broadband()
   campaign.links[0].claim_layer = "ofer"
   expect check_campaign(campaign) fails Mistake.unknown(:layer, "ofer")
+}
+
+// On tv, the terms take 3.5 seconds.
+fn frames_for_terms(rate: FrameRate) -> Int {
+  var campaign = broadband()
+  campaign.master.frame_rate = rate
+  check_campaign(campaign).versions[0].notices[0].required_frames
+}
+
+test frames_for_terms {
+  0.001  => 1
+  23.976 => 84
+  59.94  => 210
+  60     => 210
+  120    => 420
+  1000   => 3500
 }
