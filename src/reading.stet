@@ -20,6 +20,10 @@ pub data TextSize { words: Size, characters: Size }
 // Words are separated by whitespace. Characters are those that a person sees, apart from
 // whitespace.
 pub fn TextSize.measure(text: Str) -> TextSize {
+  // Every word counts, however long the notice is. Where the library splits them is only tested.
+  claim result.words == unicode.words(text).size
+  claim result.characters == unicode.words(text).sum(word => unicode.grapheme_count(word))
+
   words = unicode.words(text)
   TextSize { words: words.size, characters: words.sum(word => unicode.grapheme_count(word)) }
 }

@@ -32,3 +32,55 @@ test "the slower of the two paces decides" {
 test "any whitespace separates words, and an accent isn't a character of its own" {
   expect TextSize.measure(" 18+\u{a0}only.\n cafe\u{301} ") == TextSize { words: 3, characters: 12 }
 }
+
+test "a notice of legal length is counted to its end" {
+  notice = """
+    Representative example: borrowing £10,000 over 60 months at a fixed rate of 6.9% a year means
+    monthly repayments of £196.56 and a total of £11,793.60. Credit is subject to status and is
+    available to UK residents aged 18 or over. Your home may be repossessed if you do not keep up
+    repayments. Terms apply: see example.com/loans/terms-and-conditions.
+    """
+  expect TextSize.measure(notice) == TextSize { words: 56, characters: 293 }
+  expect frames(brisk, notice, 60) == 672
+}
+
+test "there's no limit on the number of words, or on the length of one" {
+  expect TextSize.measure("ab ".repeat(70_000)) == TextSize { words: 70_000, characters: 140_000 }
+  expect TextSize.measure("個".repeat(70_000)) == TextSize { words: 1, characters: 70_000 }
+}
+
+// A person sees each of these as one character.
+table Mark | written: Str {
+  letter   | "a"
+  digit    | "7"
+  hyphen   | "-"
+  asterisk | "*"
+  accented | "e\u{301}"
+  kanji    | "個"
+  flag     | "\u{1f1ec}\u{1f1e7}"
+  family   | "\u{1f469}\u{200d}\u{1f467}"
+}
+
+table Gap     | written: Str {
+  space       | " "
+  spaces      | "   "
+  tab         | "\t"
+  line_break  | "\r\n"
+  no_break    | "\u{a0}"
+  thin        | "\u{2009}"
+  ideographic | "\u{3000}"
+}
+
+type Word = List<Mark> where not it.is_empty()
+
+test "a text measures as the words that it was built from" (words: List<(Gap, Word)>, end: Gap?) {
+  var text = "", characters = 0
+  for (gap, word) in words {
+    text += gap.written
+    for mark in word { text += mark.written }
+    characters += word.size
+  }
+
+  text += end?.written else ""
+  expect TextSize.measure(text) == TextSize { words: words.size, characters }
+}
