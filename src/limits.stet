@@ -1,8 +1,10 @@
 // A channel's limits on how a notice may look on one frame. Sizes and speeds are shares of the
 // cropped picture, so they don't depend on the resolution that it's delivered in.
+part proofs/limits
+
 import json { Json }
 import ./layer { Layer }
-import ./rect { Rect }
+import ./rect { Dot, Rect }
 import ./units { FrameRate, Length, Percent, Thousandths }
 
 const hundred_percent = 100_000  // In a Percent's units.
@@ -23,15 +25,45 @@ pub data Margins { top: Percent = 0, right: Percent = 0, bottom: Percent = 0, le
 
 pub Limits is Json
 
+// Whether a length, in thousandths of a pixel, is at least `share` percent of `whole`.
+spec fn reaches(length: Int, share: Percent, whole: Int) -> Bool {
+  length * 100 * 1000 >= share.units * whole
+}
+
 // Letters stretch with their layer's box, and the direction that's squeezed more decides their
 // size.
 pub fn Limits.is_large_enough(self, layer: Layer, box: Rect, picture: Rect) -> Bool {
+  spec stated = layer.text?.height.units else 0
+  spec whole = picture.height.units
+
+  // In each direction, stated * box / layer reaches the limit. The fraction is cleared.
+  claim result
+    == (layer.text is not none
+      and reaches(stated * box.height.units, @min_text_height, whole * layer.height.units)
+      and reaches(stated * box.width.units, @min_text_height, whole * layer.width.units))
+
+  // Letters that are too small can't pass unless their box has grown in both directions.
+  claim if result and (box.width <= layer.width or box.height <= layer.height) {
+    reaches(stated, @min_text_height, whole)
+  }
+
   text = layer.text else return false
   letters = i128(text.height.units) * hundred_percent
   least = i128(@min_text_height.units) * picture.height.units
   letters * box.height.units >= least * layer.height.units
     and letters * box.width.units >= least * layer.width.units
 }
+
+// Whether a point that moves this many thousandths of a pixel in one frame keeps to the speed
+// limit. That is, distance * rate <= max_speed / 100 * height, squared and with the fractions
+// cleared.
+spec fn Limits.allows_step(self, across: Int, down: Int, picture: Rect, rate: FrameRate) -> Bool {
+  squared_speed(across, rate) + squared_speed(down, rate)
+    <= squared(@max_speed.units * picture.height.units)
+}
+
+spec fn squared(number: Int) -> Int { number * number }
+spec fn squared_speed(step: Int, rate: FrameRate) -> Int { squared(step * rate.units * 100) }
 
 // Judges the corner that moves farthest between two frames, so growing counts as moving.
 pub fn Limits.is_still_enough(
@@ -41,8 +73,26 @@ pub fn Limits.is_still_enough(
   picture: Rect,
   rate: FrameRate,
 ) -> Bool {
+  spec left = box.x.units - before.x.units
+  spec top = box.y.units - before.y.units
+  spec right = left + box.width.units - before.width.units
+  spec bottom = top + box.height.units - before.height.units
+
+  // Each of the four corners keeps to the limit.
+  claim result
+    == (@allows_step(left, top, picture, rate)
+      and @allows_step(right, top, picture, rate)
+      and @allows_step(left, bottom, picture, rate)
+      and @allows_step(right, bottom, picture, rate))
+
+  // A notice at rest always passes, and no other does if the channel allows no movement.
+  claim if box == before { result }
+  claim if @max_speed == 0 and result { box == before }
+
   across = max((box.x - before.x).abs(), (box.right() - before.right()).abs())
   down = max((box.y - before.y).abs(), (box.bottom() - before.bottom()).abs())
+  proof farther_edge_decides(left, right, across.units, rate)
+  proof farther_edge_decides(top, bottom, down.units, rate)
 
   // All three speeds are in hundred-millionths of a pixel per second.
   speed_across = i128(across.units) * rate.units * 100
@@ -51,7 +101,22 @@ pub fn Limits.is_still_enough(
   speed_across * speed_across + speed_down * speed_down <= fastest * fastest
 }
 
+// Whether all of the dot is at least a margin away from each edge of the picture.
+spec fn Margins.leave(self, dot: Dot, picture: Rect) -> Bool {
+  reaches(dot.x - picture.first_dot().x, @left, picture.width.units)
+    and reaches(dot.y - picture.first_dot().y, @top, picture.height.units)
+    and reaches(picture.last_dot().x - dot.x, @right, picture.width.units)
+    and reaches(picture.last_dot().y - dot.y, @bottom, picture.height.units)
+}
+
 pub fn Limits.is_clear_of_margins(self, box: Rect, picture: Rect) -> Bool {
+  claim if box.has_area() {
+    result == every dot: Dot {
+      if box.has(dot) { @margins.leave(dot, picture) }
+    }
+  }
+
+  prove if box.has_area() { box.has(box.first_dot()) and box.has(box.last_dot()) }
   is_at_least(box.x - picture.x, @margins.left, picture.width)
     and is_at_least(box.y - picture.y, @margins.top, picture.height)
     and is_at_least(picture.right() - box.right(), @margins.right, picture.width)
