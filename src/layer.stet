@@ -1,6 +1,6 @@
 // A rectangular layer of the master, and where it is on each frame.
 import json { Json }
-import ./rect { Rect }
+import ./rect { Dot, Rect }
 import ./track { Track, value_at }
 import ./units { Coordinate, Frame, Percent, PositiveLength, max_frames }
 
@@ -38,8 +38,29 @@ pub Layer is Json
 
 pub data Pose { box: Rect, opacity: Percent }
 
+spec fn animated(track: Track, resting: Coordinate, frame: Frame) -> Coordinate {
+  value_at(track, frame) else resting
+}
+
+spec fn Layer.is_drawn(self, frame: Frame) -> Bool {
+  @first <= frame <= @last
+    and animated(@keyframes.opacity, @opacity, frame) > 0
+    and animated(@keyframes.width, @width, frame) > 0
+    and animated(@keyframes.height, @height, frame) > 0
+}
+
 // Returns none if the layer draws nothing on this frame of the master.
 pub fn Layer.pose_at(self, frame: Frame) -> Pose? {
+  claim (result is not none) == @is_drawn(frame)
+  claim if result is some(pose) { pose.box.has_area() }
+  claim if result is some(pose) {
+    pose.box.x == animated(@keyframes.x, @x, frame)
+      and pose.box.y == animated(@keyframes.y, @y, frame)
+      and pose.box.width == animated(@keyframes.width, @width, frame)
+      and pose.box.height == animated(@keyframes.height, @height, frame)
+      and pose.opacity == animated(@keyframes.opacity, @opacity, frame)
+  }
+
   if not @first <= frame <= @last { return none }
   opacity = value_at(@keyframes.opacity, frame) else @opacity
   width = value_at(@keyframes.width, frame) else @width
@@ -53,5 +74,8 @@ pub fn Layer.pose_at(self, frame: Frame) -> Pose? {
 
 // Whether the layer draws anything inside `area`, however faintly.
 pub fn Layer.shows_in(self, area: Rect, frame: Frame) -> Bool {
+  claim result
+    == (@pose_at(frame) is some(drawn) and any dot: Dot { drawn.box.has(dot) and area.has(dot) })
+
   @pose_at(frame) is some(pose) and pose.box.overlaps(area)
 }

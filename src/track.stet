@@ -12,6 +12,8 @@ pub Keyframe is Json
 pub type Track = List<Keyframe> where is_in_order(it), "must have rising frame numbers"
 
 fn is_in_order(keyframes: [Keyframe]) -> Bool {
+  claim result == every at in 1..keyframes.size { keyframes[at - 1].frame < keyframes[at].frame }
+
   for at in 1..keyframes.size {
     if keyframes[at - 1].frame >= keyframes[at].frame { return false }
   }
@@ -38,6 +40,12 @@ fn Easing.progress(self, step: Frame, steps: Frame) -> (Int, Int) {
 fn interpolate(from: Keyframe, to: Keyframe, frame: Frame) -> Coordinate {
   require from.frame <= frame < to.frame
 
+  // It's within half a thousandth of the easing's exact share of the way.
+  spec share = from.easing.progress(frame - from.frame, to.frame - from.frame)
+  spec exact = from.value.units * share.1 + (to.value.units - from.value.units) * share.0
+  claim -share.1 < 2 * (result.units * share.1 - exact) <= share.1
+  claim if frame == from.frame or from.easing is :hold { result == from.value }
+
   // A value never overshoots the keyframes on either side of it.
   claim min(from.value, to.value) <= result <= max(from.value, to.value)
 
@@ -49,7 +57,16 @@ fn interpolate(from: Keyframe, to: Keyframe, frame: Frame) -> Coordinate {
 
 // A track holds its first value before it starts, and its last after it ends. Returns none if it
 // has no keyframes.
-pub fn value_at(track: [Keyframe], frame: Frame) -> Coordinate? {
+pub fn value_at(track: Track, frame: Frame) -> Coordinate? {
+  claim (result is none) == track.is_empty()
+  claim if track.first() is some(first) and frame < first.frame { result == first.value }
+  claim if track.last() is some(last) and frame >= last.frame { result == last.value }
+  claim every at in 1..track.size {
+    if track[at - 1].frame <= frame < track[at].frame {
+      result == interpolate(track[at - 1], track[at], frame)
+    }
+  }
+
   next = track.partition_point(keyframe => keyframe.frame <= frame)
   if next == 0 { return track.first()?.value }
   if next == track.size { return track[next - 1].value }

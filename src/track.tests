@@ -18,6 +18,21 @@ test "each easing, with the ends held" {
   expect values(:ease_in, 32, -32) == "32 32 28 16 -4 -32 -32"
 }
 
+fn a_tenth_of_the_way(easing: Easing) -> Coordinate? {
+  value_at(
+    [Keyframe { frame: 0, value: 0, easing }, Keyframe { frame: 900_000, value: 1000 }],
+    90_000,
+  )
+}
+
+test a_tenth_of_the_way {
+  :linear      => 100
+  :hold        => 0
+  :ease_in     => 10
+  :ease_out    => 190
+  :ease_in_out => 28
+}
+
 test "values are rounded to the nearest thousandth" {
   expect values(:linear, 0, 0.001) == "0 0 0 0.001 0.001 0.001 0.001"
   expect values(:linear, 0.001, 0) == "0.001 0.001 0.001 0.001 0 0 0"
