@@ -63,10 +63,35 @@ pub spec fn is_readable(version: Version, notice: Size, position: Size) -> Bool 
     }
 }
 
+// Whether this fault is one of the things that are wrong with the notice on a frame.
+pub spec fn has_fault(version: Version, notice: Size, position: Size, fault: Fault) -> Bool {
+  layer = version.layers[notice]
+  frame = version.timeline[position]
+  limits = version.limits
+  picture = version.picture
+  pose = layer.pose_at(frame) else return fault is :absent
+  match fault {
+    :absent => false
+    :too_small => not limits.is_large_enough(layer, pose.box, picture)
+    :moving => position > 0
+      and layer.pose_at(version.timeline[position - 1]) is some(before)
+      and not limits.is_still_enough(before.box, pose.box, picture, version.frame_rate)
+    :faint => pose.opacity < limits.min_opacity
+    :cropped => not picture.contains(pose.box)
+    :in_margin => picture.contains(pose.box) and not limits.is_clear_of_margins(pose.box, picture)
+    :covered(obstruction) => any above in version.layers[notice + 1..] {
+      above.name == obstruction.layer and above.shows_in(pose.box, frame)
+    }
+  }
+}
+
 // Returns everything that's wrong with the notice on one frame.
 pub fn Version.faults(self, notice: Size, position: Size) -> List<Fault> {
   require notice < @layers.size, position < @timeline.size
   claim result.is_empty() == is_readable(self, notice, position)
+  claim every fault: Fault {
+    result.has(fault) == has_fault(self, notice, position, fault)
+  }
 
   pose = @pose(notice, position) else return [:absent]
   var faults = List<Fault>()
