@@ -29,7 +29,7 @@ pub spec fn is_run(flags: [Bool], span: Span) -> Bool {
 }
 
 // Whether the span is a run of set flags that can't be made any longer.
-spec fn is_whole_run(flags: [Bool], span: Span) -> Bool {
+pub spec fn is_whole_run(flags: [Bool], span: Span) -> Bool {
   is_run(flags, span)
     and (span.first == 0 or not flags[span.first - 1])
     and (span.last == flags.size - 1 or not flags[span.last + 1])
@@ -40,6 +40,7 @@ pub fn runs(flags: [Bool]) -> List<Span> {
   require flags.size <= max_frames
   claim every span in result { is_whole_run(flags, span) }
   claim every frame in 0..flags.size { flags[frame] == result.any(span => span.has(frame)) }
+  claim result.all_distinct(span => span.first)
 
   var found = List<Span>(), first = 0
   for frame, is_set in flags {
