@@ -1,7 +1,7 @@
 import ./cut { Timeline }
 import ./layer { Layer }
 import ./samples { logo, terms, version_of }
-import ./version { Obstruction }
+import ./version { Fault, Obstruction }
 
 const ten_frames: Timeline = [0, 1, 2, 3, 4, 5, 6, 7, 8, 9]
 const under_logo: Fault = :covered(Obstruction { layer: "logo" })

@@ -29,7 +29,7 @@ pub spec fn is_run(flags: [Bool], span: Span) -> Bool {
 }
 
 // Whether the span is a run of set flags that can't be made any longer.
-pub spec fn is_whole_run(flags: [Bool], span: Span) -> Bool {
+spec fn is_whole_run(flags: [Bool], span: Span) -> Bool {
   is_run(flags, span)
     and (span.first == 0 or not flags[span.first - 1])
     and (span.last == flags.size - 1 or not flags[span.last + 1])

@@ -1,6 +1,7 @@
 // Writes a report for a person to read.
 import printf
-import ./notice { Failure, NoticeReport }
+import ./failure { Failure }
+import ./notice { NoticeReport }
 import ./smallprint { Report }
 import ./span { Span }
 import ./version { Fault }
