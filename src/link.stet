@@ -16,16 +16,37 @@ spec fn applies(link: Link, version: Version) -> Bool {
   }
 }
 
-spec fn is_required(version: Version, links: [Link], notice: Size) -> Bool {
-  any link in links {
-    link.notice == version.layers[notice].name and applies(link, version)
-  }
+spec fn is_required(version: Version, links: [Link], notice: Int) -> Bool {
+  layer = version.layers.get(notice) else return false
+  any link in links { link.notice == layer.name and applies(link, version) }
 }
 
 pub spec fn keeps_its_notices(version: Version, links: [Link]) -> Bool {
   every notice in 0..version.layers.size {
     if is_required(version, links, notice) { can_be_read(version, notice) }
   }
+}
+
+// The indexes of the required notices among the first `end` layers, from back to front.
+spec fn required_notices(version: Version, links: [Link], end: Int) -> List<Int> {
+  range_list(0, end).filter(notice => is_required(version, links, notice))
+}
+
+// Whether the report names each kept claim that calls for its notice, once, and no other.
+spec fn names_its_claims(report: NoticeReport, version: Version, links: [Link]) -> Bool {
+  report.claims.all_distinct(name => name) and every name: Text {
+    report.claims.has(name) == any link in links {
+      link.claim_layer == name and link.notice == report.notice and applies(link, version)
+    }
+  }
+}
+
+// Whether there's one report for each required notice, in order, and all that it says is right.
+pub spec fn are_its_reports(reports: [NoticeReport], version: Version, links: [Link]) -> Bool {
+  required = required_notices(version, links, version.layers.size)
+  reports.size == required.size
+    and (every at, report in reports { report.describes(version, required[at]) })
+    and every report in reports { names_its_claims(report, version, links) }
 }
 
 fn Link.applies_to(self, version: Version) -> Bool {
@@ -44,6 +65,7 @@ fn Link.applies_to(self, version: Version) -> Bool {
 
 // Checks each notice that the version requires, once, from back to front.
 pub fn check_links(version: Version, links: [Link]) -> List<NoticeReport> {
+  claim are_its_reports(result, version, links)
   claim result.all(report => report.passes()) == keeps_its_notices(version, links)
 
   // However lax the channel's rules are, a viewer never sees a claim whose notice is left out.
@@ -58,12 +80,34 @@ pub fn check_links(version: Version, links: [Link]) -> List<NoticeReport> {
   applying = links.filter(link => link.applies_to(version))
   var reports = List<NoticeReport>()
   for index, layer in version.layers {
+    invariant reports.size == required_notices(version, links, index).size
+    invariant every at, report in reports {
+      report.describes(version, required_notices(version, links, index)[at])
+    }
+
+    invariant every report in reports { names_its_claims(report, version, links) }
+
     reasons = applying.filter(link => link.notice == layer.name)
     prove reasons.is_empty() != is_required(version, links, index)
     if reasons.is_empty() { continue }
-    claims = Set.of(reasons.filter_map(link => link.claim_layer))
-    reports.push(check_notice(version, index, claims.keys()))
+    checked = check_notice(version, index, claim_names(reasons))
+    prove every link in links {
+      reasons.has(link) == (link.notice == layer.name and applies(link, version))
+    }
+
+    prove every link in reasons { links.has(link) }
+    prove names_its_claims(checked, version, links)
+    reports.push(checked)
   }
 
   reports
+}
+
+fn claim_names(links: [Link]) -> List<Text> {
+  claim result.all_distinct(name => name)
+  claim every name: Text {
+    result.has(name) == any link in links { link.claim_layer == name }
+  }
+
+  Set.of(links.filter_map(link => link.claim_layer)).keys()
 }

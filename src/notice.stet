@@ -17,7 +17,12 @@ pub data NoticeReport {
 pub NoticeReport is Json { writes_null = true }
 
 pub fn NoticeReport.passes(self) -> Bool { @extra_frames == 0 }
-pub fn NoticeReport.readable_frames(self) -> Int { @longest_readable?.size() else 0 }
+
+pub fn NoticeReport.readable_frames(self) -> Int {
+  claim result == if @longest_readable is some(span) { span.last + 1 - span.first } else { 0 }
+
+  @longest_readable?.size() else 0
+}
 
 spec fn is_readable_throughout(version: Version, notice: Size, span: Span) -> Bool {
   span.last < version.timeline.size
@@ -41,32 +46,45 @@ pub spec fn can_be_read(version: Version, notice: Size) -> Bool {
   }
 }
 
+spec fn gives_longest_stretch(report: NoticeReport, version: Version, notice: Size) -> Bool {
+  if report.longest_readable is some(longest)
+      and not is_readable_throughout(version, notice, longest) {
+    return false
+  }
+
+  every span: Span {
+    if is_readable_throughout(version, notice, span) { span.size() <= report.readable_frames() }
+  }
+}
+
+// Whether this many frames are enough, and one fewer is not.
+spec fn is_just_enough(version: Version, notice: Size, frames: Int) -> Bool {
+  is_enough_time(version, notice, frames) and not is_enough_time(version, notice, frames - 1)
+}
+
+// Whether all that the report says about this notice is right. Its `claims` depend on the links.
+pub spec fn NoticeReport.describes(self, version: Version, notice: Size) -> Bool {
+  @notice == version.layers[notice].name
+    and is_just_enough(version, notice, @required_frames)
+    and gives_longest_stretch(self, version, notice)
+    and is_enough_time(version, notice, @readable_frames() + @extra_frames)
+    and @passes() == can_be_read(version, notice)
+    and if @passes() {
+      @extra_frames == 0 and @failures.is_empty()
+    } else {
+      is_just_enough(version, notice, @readable_frames() + @extra_frames)
+        and are_all_failures(version, notice, @failures)
+        and are_in_order(@failures)
+    }
+}
+
 // The notice has to be a layer that has text.
 pub fn check_notice(version: Version, notice: Size, take claims: List<Text>) -> NoticeReport {
   require notice < version.layers.size
-  claim result.notice == version.layers[notice].name
+  claim result.describes(version, notice) and result.claims == old claims
   claim result.passes() == can_be_read(version, notice)
   claim if result.passes() {
     any frame in version.timeline { version.layers[notice].shows_in(version.picture, frame) }
-  }
-
-  claim if result.longest_readable is some(span) { is_readable_throughout(version, notice, span) }
-  claim every span: Span {
-    if is_readable_throughout(version, notice, span) { span.size() <= result.readable_frames() }
-  }
-
-  claim is_enough_time(version, notice, result.required_frames)
-  claim not is_enough_time(version, notice, result.required_frames - 1)
-
-  // The extra frames are enough, and one fewer is not.
-  claim is_enough_time(version, notice, result.readable_frames() + result.extra_frames)
-  claim result.passes()
-    or not is_enough_time(version, notice, result.readable_frames() + result.extra_frames - 1)
-
-  claim if result.passes() {
-    result.failures.is_empty()
-  } else {
-    are_all_failures(version, notice, result.failures) and are_in_order(result.failures)
   }
 
   required = required_frames(version, notice)
