@@ -16,8 +16,15 @@ fn frame_count(segments: [Span]) -> Int { segments.sum(segment => segment.size()
 // For each frame of a cut, the frame of the master that it shows.
 pub type Timeline = List<Frame> where it.size <= max_frames
 
+// The frames of all of the cut's segments, in order.
+pub spec fn Cut.played(self) -> Timeline {
+  claim result.size == frame_count(@segments)
+
+  frames_of(@segments)
+}
+
 pub fn Cut.timeline(self) -> Timeline {
-  claim result == frames_of(@segments)
+  claim result == @played()
 
   // No frame that the viewer sees is left out, and no other is put in.
   claim every frame: Frame {
@@ -25,8 +32,14 @@ pub fn Cut.timeline(self) -> Timeline {
   }
 
   var frames = List<Frame>()
-  for segment in @segments {
-    for frame in segment.first..=segment.last { frames.push(frame) }
+  for at, segment in @segments {
+    invariant frames == frames_of(@segments[..at])
+
+    for frame in segment.first..=segment.last {
+      invariant frames == frames_of(@segments[..at]) + range_list(segment.first, frame)
+
+      frames.push(frame)
+    }
   }
 
   frames

@@ -22,6 +22,7 @@ spec fn is_required(version: Version, links: [Link], notice: Int) -> Bool {
 }
 
 pub spec fn keeps_its_notices(version: Version, links: [Link]) -> Bool {
+  opaque
   every notice in 0..version.layers.size {
     if is_required(version, links, notice) { can_be_read(version, notice) }
   }

@@ -1,11 +1,12 @@
 // The library's entry point, which checks every version of a campaign.
+part proofs/smallprint
+
 import json { Json }
 import ./campaign { Campaign, Channel, Crop, leaves_nothing_out }
 import ./cut { Cut }
-import ./link { check_links, keeps_its_notices }
+import ./link { are_its_reports, check_links, keeps_its_notices }
 import ./notice { NoticeReport }
 import ./rect { Rect }
-import ./span { frames_of }
 import ./version { Version }
 
 pub data Report { passes: Bool, versions: List<VersionReport> }
@@ -20,9 +21,22 @@ pub data VersionReport {
 
 pub Report is Json
 
+// The version that the designer asked for. The claims use this and not `make_version`, or they'd
+// follow a slip in it.
+spec fn version_for(campaign: Campaign, channel: Channel, crop: Crop, cut: Cut) -> Version {
+  Version {
+    layers: campaign.master.layers,
+    frame_rate: campaign.master.frame_rate,
+    picture: Rect { x: crop.x, y: crop.y, width: crop.width, height: crop.height },
+    timeline: cut.played(),
+    limits: channel.limits,
+    reading_time: channel.reading_time,
+  }
+}
+
 spec fn cut_passes(campaign: Campaign, channel: Channel, crop: Crop, cut: Cut) -> Bool {
   if not (channel.runs_crop(crop) and channel.runs_cut(cut)) { return true }
-  keeps_its_notices(make_version(campaign, channel, crop, cut), campaign.links)
+  keeps_its_notices(version_for(campaign, channel, crop, cut), campaign.links)
 }
 
 spec fn crop_passes(campaign: Campaign, channel: Channel, crop: Crop) -> Bool {
@@ -33,6 +47,52 @@ spec fn channel_passes(campaign: Campaign, channel: Channel) -> Bool {
   every crop in campaign.crops { crop_passes(campaign, channel, crop) }
 }
 
+// What makes one version.
+spec data Choice { channel: Channel, crop: Crop, cut: Cut }
+
+spec fn crop_choices(campaign: Campaign, channel: Channel, crop: Crop) -> List<Choice> {
+  cuts = campaign.cuts.filter(cut => channel.runs_crop(crop) and channel.runs_cut(cut))
+  cuts.map(cut => Choice { channel, crop, cut })
+}
+
+spec fn channel_choices(campaign: Campaign, channel: Channel) -> List<Choice> {
+  campaign.crops.flat_map(crop => crop_choices(campaign, channel, crop))
+}
+
+// All of the campaign's versions: by channel, then crop, then cut.
+spec fn all_choices(campaign: Campaign) -> List<Choice> {
+  claim every choice in result {
+    choice.channel.runs_crop(choice.crop) and choice.channel.runs_cut(choice.cut)
+  }
+
+  campaign.channels.flat_map(channel => channel_choices(campaign, channel))
+}
+
+// No cut that a channel runs in a crop is missing from that list.
+pub proof fn no_version_is_missed(campaign: Campaign, channel: Channel, crop: Crop, cut: Cut) {
+  require campaign.channels.has(channel), campaign.crops.has(crop), campaign.cuts.has(cut)
+  require channel.runs_crop(crop), channel.runs_cut(cut)
+  claim all_choices(campaign).has(Choice { channel, crop, cut })
+
+  prove crop_choices(campaign, channel, crop).has(Choice { channel, crop, cut })
+  prove channel_choices(campaign, channel).has(Choice { channel, crop, cut })
+}
+
+// Whether the report has this version's names, its verdict and its notices.
+spec fn VersionReport.describes(self, campaign: Campaign, choice: Choice) -> Bool {
+  version = version_for(campaign, choice.channel, choice.crop, choice.cut)
+  @channel == choice.channel.name
+    and @crop == choice.crop.name
+    and @cut == choice.cut.name
+    and @passes == keeps_its_notices(version, campaign.links)
+    and are_its_reports(@notices, version, campaign.links)
+}
+
+spec fn describe_each(reports: [VersionReport], campaign: Campaign, choices: [Choice]) -> Bool {
+  reports.size == choices.size
+    and every at, report in reports { report.describes(campaign, choices[at]) }
+}
+
 // Fails with a campaign.Mistake if the campaign's parts don't fit together.
 pub fn check_campaign(campaign: Campaign) -> Report {
   claim if succeeds { leaves_nothing_out(campaign) }
@@ -40,30 +100,46 @@ pub fn check_campaign(campaign: Campaign) -> Report {
     result.passes == every channel in campaign.channels { channel_passes(campaign, channel) }
   }
 
+  // No version is dropped, repeated, mislabeled or given another's notices.
+  claim if succeeds {
+    describe_each(result.versions, campaign, all_choices(campaign))
+  }
+
   campaign.validate()
   versions = campaign.channels.flat_map(channel => check_channel(campaign, channel))
+  proof lists_line_up(
+    campaign,
+    campaign.channels,
+    channel => check_channel(campaign, channel),
+    channel => channel_choices(campaign, channel),
+  )
   Report { passes: versions.all(version => version.passes), versions }
 }
 
 fn check_channel(campaign: Campaign, channel: Channel) -> List<VersionReport> {
   claim result.all(version => version.passes) == channel_passes(campaign, channel)
+  claim describe_each(result, campaign, channel_choices(campaign, channel))
 
-  campaign.crops.flat_map(crop => check_crop(campaign, channel, crop))
+  versions = campaign.crops.flat_map(crop => check_crop(campaign, channel, crop))
+  proof lists_line_up(
+    campaign,
+    campaign.crops,
+    crop => check_crop(campaign, channel, crop),
+    crop => crop_choices(campaign, channel, crop),
+  )
+  versions
 }
 
 fn check_crop(campaign: Campaign, channel: Channel, crop: Crop) -> List<VersionReport> {
   claim result.all(version => version.passes) == crop_passes(campaign, channel, crop)
+  claim describe_each(result, campaign, crop_choices(campaign, channel, crop))
 
   cuts = campaign.cuts.filter(cut => channel.runs_crop(crop) and channel.runs_cut(cut))
   cuts.map(cut => check_version(campaign, channel, crop, cut))
 }
 
 fn make_version(campaign: Campaign, channel: Channel, crop: Crop, cut: Cut) -> Version {
-  // The other claims here call this function, so these tie it to what the designer supplied.
-  claim result.layers == campaign.master.layers and result.frame_rate == campaign.master.frame_rate
-  claim result.picture == Rect { x: crop.x, y: crop.y, width: crop.width, height: crop.height }
-  claim result.timeline == frames_of(cut.segments)
-  claim result.limits == channel.limits and result.reading_time == channel.reading_time
+  claim identical(result, version_for(campaign, channel, crop, cut))
 
   Version {
     layers: campaign.master.layers,
@@ -76,8 +152,9 @@ fn make_version(campaign: Campaign, channel: Channel, crop: Crop, cut: Cut) -> V
 }
 
 fn check_version(campaign: Campaign, channel: Channel, crop: Crop, cut: Cut) -> VersionReport {
+  claim result.describes(campaign, Choice { channel, crop, cut })
   claim result.passes
-    == keeps_its_notices(make_version(campaign, channel, crop, cut), campaign.links)
+    == keeps_its_notices(version_for(campaign, channel, crop, cut), campaign.links)
 
   notices = check_links(make_version(campaign, channel, crop, cut), campaign.links)
   passes = notices.all(notice => notice.passes())

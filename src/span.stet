@@ -9,7 +9,12 @@ pub Span is Json
 
 // The frames that the spans hold, one span after another.
 pub spec fn frames_of(spans: [Span]) -> List<Int> {
-  spans.flat_map(span => range_list(span.first, span.last + 1))
+  claim result.size == spans.sum(span => span.last + 1 - span.first)
+  claim every frame in result { 0 <= frame < max_frames }
+  claim result == spans.flat_map(span => range_list(span.first, span.last + 1))
+
+  final = spans.last() else return []
+  frames_of(spans[..spans.size - 1]) + range_list(final.first, final.last + 1)
 }
 
 pub fn Span.size(self) -> Int {
