@@ -104,8 +104,48 @@ spec fn has_versions(campaign: Campaign, channel: Channel) -> Bool {
     and (any cut in campaign.cuts { channel.runs_cut(cut) })
 }
 
+// Whether the campaign has none of the mistakes above.
+pub spec fn is_valid(campaign: Campaign) -> Bool {
+  not campaign.channels.is_empty()
+    and campaign.master.layers.all_distinct(layer => layer.name)
+    and campaign.crops.all_distinct(crop => crop.name)
+    and campaign.cuts.all_distinct(cut => cut.name)
+    and campaign.channels.all_distinct(channel => channel.name)
+    and (every link in campaign.links { is_valid_link(campaign, link) })
+    and (every channel in campaign.channels { is_valid_channel(campaign, channel) })
+    and (every crop in campaign.crops { is_valid_crop(campaign, crop) })
+    and (every cut in campaign.cuts { is_valid_cut(campaign, cut) })
+}
+
+spec fn is_valid_link(campaign: Campaign, link: Link) -> Bool {
+  notice = campaign.master.layers.first_where(layer => layer.name == link.notice) else return false
+  names_real_layers(link, campaign.master.layers)
+    and link.claim_layer != link.notice
+    and notice.text is some(text)
+    and TextSize.measure(text.content).words > 0
+    and text.height <= notice.height
+}
+
+spec fn is_valid_channel(campaign: Campaign, channel: Channel) -> Bool {
+  has_versions(campaign, channel)
+    and (every name in channel.crops else [] { campaign.crops.any(crop => crop.name == name) })
+    and (every name in channel.cuts else [] { campaign.cuts.any(cut => cut.name == name) })
+}
+
+spec fn is_valid_crop(campaign: Campaign, crop: Crop) -> Bool {
+  crop.x + crop.width <= campaign.master.width
+    and crop.y + crop.height <= campaign.master.height
+    and any channel in campaign.channels { channel.runs_crop(crop) }
+}
+
+spec fn is_valid_cut(campaign: Campaign, cut: Cut) -> Bool {
+  (every segment in cut.segments { segment.last < campaign.master.frames })
+    and any channel in campaign.channels { channel.runs_cut(cut) }
+}
+
 // Fails with the first Mistake that it finds.
 pub fn Campaign.validate(self) {
+  claim succeeds == is_valid(self)
   claim if succeeds { leaves_nothing_out(self) }
 
   if @crops.is_empty() { fail Mistake.none_given(:crop) }
@@ -124,14 +164,20 @@ pub fn Campaign.validate(self) {
 }
 
 fn refuse_duplicates(part: Part, names: [Text]) {
+  claim succeeds == names.all_distinct(name => name)
+
   var seen = Set<Text>()
-  for name in names {
+  for at, name in names {
+    invariant every other: Text { seen.has(other) == names[..at].has(other) }
+    invariant names[..at].all_distinct(done => done)
+
     if seen.has(name) { fail Mistake.duplicate(part, name) }
     seen.add(name)
   }
 }
 
 fn Campaign.validate_link(self, link: Link) {
+  claim succeeds == is_valid_link(self, link)
   claim if succeeds { names_real_layers(link, @master.layers) }
 
   notice = @master.layers.first_where(layer => layer.name == link.notice)
@@ -148,6 +194,8 @@ fn Campaign.validate_link(self, link: Link) {
 }
 
 fn Campaign.validate_channel(self, channel: Channel) {
+  claim succeeds == is_valid_channel(self, channel)
+
   for name in channel.crops else [] {
     if not @crops.any(crop => crop.name == name) { fail Mistake.unknown(:crop, name) }
   }
@@ -162,12 +210,16 @@ fn Campaign.validate_channel(self, channel: Channel) {
 }
 
 fn Campaign.validate_crop(self, crop: Crop) {
+  claim succeeds == is_valid_crop(self, crop)
+
   canvas = Rect { x: 0, y: 0, width: @master.width, height: @master.height }
   if not canvas.contains(crop.picture()) { fail Mistake.outside_master(:crop, crop.name) }
   if not @channels.any(channel => channel.runs_crop(crop)) { fail Mistake.unused(:crop, crop.name) }
 }
 
 fn Campaign.validate_cut(self, cut: Cut) {
+  claim succeeds == is_valid_cut(self, cut)
+
   if cut.segments.any(segment => segment.last >= @master.frames) {
     fail Mistake.outside_master(:cut, cut.name)
   }

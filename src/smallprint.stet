@@ -2,7 +2,7 @@
 part proofs/smallprint
 
 import json { Json }
-import ./campaign { Campaign, Channel, Crop, leaves_nothing_out }
+import ./campaign { Campaign, Channel, Crop, is_valid, leaves_nothing_out }
 import ./cut { Cut }
 import ./link { are_its_reports, check_links, keeps_its_notices }
 import ./notice { NoticeReport }
@@ -95,6 +95,7 @@ spec fn describe_each(reports: [VersionReport], campaign: Campaign, choices: [Ch
 
 // Fails with a campaign.Mistake if the campaign's parts don't fit together.
 pub fn check_campaign(campaign: Campaign) -> Report {
+  claim succeeds == is_valid(campaign)
   claim if succeeds { leaves_nothing_out(campaign) }
   claim if succeeds {
     result.passes == every channel in campaign.channels { channel_passes(campaign, channel) }
