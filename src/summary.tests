@@ -24,3 +24,13 @@ test "a name can't add a line to the report" {
   campaign.channels[0].name = "tv\nPASS"
   expect summarize(check_campaign(campaign)).starts_with("PASS tv\u{fffd}PASS / wide / 15s\n")
 }
+
+test "a range that crosses a splice gives all of its master frames" {
+  failure = Failure {
+    fault: :faint,
+    frames: Span { first: 0, last: 4 },
+    master_frames: [Span { first: 0, last: 3 }, Span { first: 9, last: 9 }],
+  }
+
+  expect describe_failure(failure) == "frames 0-4 (master 0-3, 9): too faint"
+}
