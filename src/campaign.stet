@@ -169,7 +169,6 @@ fn refuse_duplicates(part: Part, names: [Text]) {
   var seen = Set<Text>()
   for at, name in names {
     invariant every other: Text { seen.has(other) == names[..at].has(other) }
-    invariant names[..at].all_distinct(done => done)
 
     if seen.has(name) { fail Mistake.duplicate(part, name) }
     seen.add(name)

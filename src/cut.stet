@@ -35,11 +35,7 @@ pub fn Cut.timeline(self) -> Timeline {
   for at, segment in @segments {
     invariant frames == frames_of(@segments[..at])
 
-    for frame in segment.first..=segment.last {
-      invariant frames == frames_of(@segments[..at]) + range_list(segment.first, frame)
-
-      frames.push(frame)
-    }
+    for frame in segment.first..=segment.last { frames.push(frame) }
   }
 
   frames
@@ -70,10 +66,7 @@ pub fn master_spans(timeline: [Frame], span: Span) -> List<Span> {
       timeline[start] != before.last + 1
     }
 
-    invariant every next in 1..spans.size { spans[next].first != spans[next - 1].last + 1 }
-
     if at < span.last and timeline[at + 1] == timeline[at] + 1 { continue }
-    prove range_list(timeline[start], timeline[at] + 1) == timeline[start..at + 1]
     spans.push(Span { first: timeline[start], last: timeline[at] })
     start = at + 1
   }

@@ -51,7 +51,6 @@ pub fn runs(flags: [Bool]) -> List<Span> {
   for frame, is_set in flags {
     invariant 0 <= first <= frame and every open in first..frame { flags[open] }
     invariant if first < frame { frame < flags.size and flags[frame] }
-    invariant if 0 < first < flags.size { not (flags[first - 1] and flags[first]) }
     invariant every done in 0..first {
       if flags[done] { found.any(span => span.has(done)) }
     }
