@@ -21,6 +21,9 @@
 - A notice that's cut off by the crop isn't also reported as being in the margin.
 - A notice takes at least one frame to read.
 - A notice that several claims share is timed and reported once.
+- Of two equally long readable stretches, the earlier is reported.
+- A notice that's readable throughout a cut that's too short gets its extra frames, and no failing range.
+- A field that's given twice is refused.
 - A cut may reorder or repeat the master's frames.
 - A layer's frames and keyframes may run past the end of the master.
 - Versions are listed by channel, then crop, then cut, in the order of the campaign's own lists. Notices are listed from back to front, and failing ranges by their first frame.

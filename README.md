@@ -79,12 +79,27 @@ A `Campaign` is plain data, so you can also build one in code. The library reads
 
 ## What's proved, and what's tested
 
-These are proved for every check that returns a report:
+These are proved of `check_campaign`, for every call that ends in a report or a refusal:
 
-- A frame counts as readable exactly when the tests of size, movement, opacity, cropping, margins and overlap all hold at once.
-- Reading time is the fewest whole frames that give the time the channel asks for, given the count of words and characters.
-- A notice passes exactly when one unbroken stretch of readable frames lasts that long. Otherwise the extra frames would make its longest stretch enough, and one fewer wouldn't.
-- A version passes exactly when every notice that it requires passes. However lax the channel, none passes with a claim whose notice is never in the picture.
-- A campaign passes exactly when all of its versions do. Every link names real layers, and every crop and cut is in some version.
+- **Refusals.** A campaign is refused exactly when its parts don't fit together. In one that's accepted, names are unique, every link names real layers, and every crop and cut is inside the master and in some version.
+- **Versions.** The report has each version once, in order, under its own names. Each is checked with the master's layers and frame rate, its own crop, its channel's rules, and every frame of every segment of its cut.
+- **Notices.** A version reports each notice that it requires once, from back to front, with just the kept claims that call for it.
+- **Keyframes.** On each frame, a layer's values come from the keyframes on either side, at the easing's share of the way, to the nearest thousandth. They hold at the ends, and never overshoot.
+- **Geometry.** Two boxes overlap exactly when they share some area. A notice is inside the crop, or clear of the margins, exactly when all of it is. It's large enough exactly when its letters reach the limit as scaled in each direction, and still enough exactly when all four corners keep to the speed limit.
+- **Frames.** A frame counts as readable exactly when the conditions on size, movement, opacity, cropping, margins and overlap all hold at once.
+- **Reading time.** It's the fewest whole frames that give the time the channel asks for, counting all of the words and characters that the text is split into.
+- **Verdicts.** A notice passes exactly when one unbroken stretch of readable frames lasts that long, a version when all of its required notices pass, and a campaign when all of its versions do. However lax the channel, no version passes with a claim whose notice is never in the picture.
+- **Failures.** A failing notice's extra frames would make its longest stretch enough, and one fewer wouldn't. Its ranges give every fault and obstructing layer of every frame, and nothing else. Each range is whole, is listed once and in order, and has the master's frames that it plays.
 
-The measurements that feed those proofs are only tested: a layer's place on each frame, the arithmetic of size, speed, cropping, margins and overlap, counting words, and picking and building each channel's versions. So are the list of failing ranges with their obstructing layers, accepting valid campaigns, the other refusals, and the printed reports. The tests have examples on each side of each limit, and compare 1,000 random campaigns with a slow, separate model. Numbers' ranges are checked as they're read, and any overflow or bad index that the compiler hasn't ruled out is checked at run time.
+The proofs start at a `Campaign` and stop at a `Report`. These are only tested:
+
+- Reading the JSON, with its defaults and its refusal of unknown or repeated fields.
+- Which mistake a refusal names, and its wording.
+- Splitting text into words and characters, which Stet's `unicode` library does.
+- The shapes of the easing curves, apart from `hold`.
+- Which of two equally long readable stretches is reported.
+- The plain and JSON reports, and the exit codes.
+
+The tests also have examples on each side of each limit, compare 1,000 random campaigns with a slow, separate model, and run the longest master through the built program.
+
+It isn't proved that a check never panics or runs out of memory. Numbers' ranges are checked as they're read, and any overflow or bad index that the compiler hasn't ruled out is checked at run time.
