@@ -57,6 +57,11 @@ test "a notice has words, and isn't its own claim" {
   expect complaint(c => c.links[0].notice = "offer") == `the claim "offer" can't be its own notice`
 }
 
+test "a notice that holds only a zero-width space is blank" {
+  emptied = Lettering { content: "\u{200b}", height: 30 }
+  expect complaint(c => c.master.layers[2].text = emptied) == `the notice "terms" has no text`
+}
+
 test "a notice's letters fit in its box" {
   expect complaint(c => c.master.layers[2].height = 34) is none
   expect complaint(c => c.master.layers[2].height = 33.999)

@@ -33,6 +33,11 @@ test "any whitespace separates words, and an accent isn't a character of its own
   expect TextSize.measure(" 18+\u{a0}only.\n cafe\u{301} ") == TextSize { words: 3, characters: 12 }
 }
 
+test "soft hyphens and direction marks take no time to read" {
+  expect TextSize.measure("Be\u{ad}din\u{ad}gun\u{ad}gen \u{200e}")
+    == TextSize { words: 1, characters: 11 }
+}
+
 test "a notice of legal length is counted to its end" {
   notice = """
     Representative example: borrowing £10,000 over 60 months at a fixed rate of 6.9% a year means
