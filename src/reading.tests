@@ -89,3 +89,44 @@ test "a text measures as the words that it was built from" (words: List<(Gap, Wo
   text += end?.written else ""
   expect TextSize.measure(text) == TextSize { words: words.size, characters }
 }
+
+// These draw nothing, though they aren't whitespace.
+table Hidden         | written: Str {
+  null               | "\u{0}"
+  end_of_text        | "\u{3}"
+  delete             | "\u{7f}"
+  soft_hyphen        | "\u{ad}"
+  zero_width_space   | "\u{200b}"
+  joiner             | "\u{200d}"
+  right_to_left      | "\u{200f}"
+  word_joiner        | "\u{2060}"
+  isolate            | "\u{2066}"
+  hangul_filler      | "\u{3164}"
+  variation_selector | "\u{fe0f}"
+  byte_order_mark    | "\u{feff}"
+  tag                | "\u{e0041}"
+}
+
+type Piece = mark(Mark) | gap(Gap) | hidden(Hidden)
+
+test "a text measures as what a viewer sees of it" (pieces: List<Piece>) {
+  var text = "", seen = TextSize { words: 0, characters: 0 }, is_in_word = false
+  for piece in pieces {
+    match piece {
+      // The non-joiner keeps a joiner from drawing two families as one.
+      :hidden(hidden) => text += hidden.written + "\u{200c}"
+      :gap(gap) => {
+        text += gap.written
+        is_in_word = false
+      }
+      :mark(mark) => {
+        text += mark.written
+        seen.characters += 1
+        if not is_in_word { seen.words += 1 }
+        is_in_word = true
+      }
+    }
+  }
+
+  expect TextSize.measure(text) == seen
+}
