@@ -19,6 +19,7 @@
 - A notice that has just appeared hasn't moved. The frame on which a sliding notice arrives has.
 - A layer with no opacity, width or height isn't shown, so it covers nothing and keeps no claim.
 - A notice that's cut off by the crop isn't also reported as being in the margin.
+- Control characters and those that Unicode calls ignorable, such as a zero-width space or a soft hyphen, aren't counted and don't separate words. A notice that has nothing else is blank.
 - A notice takes at least one frame to read.
 - A notice that several claims share is timed and reported once.
 - Of two equally long readable stretches, the earlier is reported.

@@ -17,15 +17,24 @@ pub ReadingTime is Json
 
 pub data TextSize { words: Size, characters: Size }
 
-// Words are separated by whitespace. Characters are those that a person sees, apart from
-// whitespace.
+// Words are separated by whitespace. Only characters that a person sees are counted, and only words
+// that have one.
 pub fn TextSize.measure(text: Str) -> TextSize {
-  // Every word counts, however long the notice is. Where the library splits them is only tested.
-  claim result.words == unicode.words(text).size
-  claim result.characters == unicode.words(text).sum(word => unicode.grapheme_count(word))
+  // Every word counts, however long the notice is. Where the library splits them, and which
+  // characters are visible, is only tested.
+  claim result.words == unicode.words(text).count(word => visible_length(word) > 0)
+  claim result.characters == unicode.words(text).sum(word => visible_length(word))
 
-  words = unicode.words(text)
-  TextSize { words: words.size, characters: words.sum(word => unicode.grapheme_count(word)) }
+  lengths = unicode.words(text).map(word => visible_length(word))
+  TextSize { words: lengths.count(length => length > 0), characters: lengths.sum() }
+}
+
+fn visible_length(word: Str) -> Int {
+  unicode.graphemes(word).list().count(grapheme => grapheme.char_list().any(is_visible))
+}
+
+fn is_visible(char: Char) -> Bool {
+  not unicode.is_default_ignorable(char) and unicode.category(char) is not :control
 }
 
 // Whether a viewer who first has to spot the notice gets through `count` items in this many frames.
