@@ -56,3 +56,16 @@ test "movement is measured from the cut's previous frame" {
 test "appearing isn't moving" {
   expect moving_positions(Layer { ..sliding, first: 4 }, [2, 3, 4, 5]) == []
 }
+
+test "a notice that waited outside the picture appears at a splice, and hasn't moved" {
+  rising = Keyframes { y: [Keyframe { frame: 2, value: 100 }, Keyframe { frame: 6, value: 70 }] }
+  expect moving_positions(Layer { ..terms, keyframes: rising }, [0, 1, 8, 9]) == []
+  expect moving_positions(Layer { ..terms, keyframes: rising }, [3, 8, 9]) == [1]
+}
+
+test "a layer that's outside the picture isn't in the way" {
+  overhanging = Layer { ..terms, x: 50 }
+  expect faults_of([overhanging, Layer { ..logo, x: 100 }]) == [:cropped]
+  expect faults_of([overhanging, Layer { ..logo, x: 99.999 }]) == [:cropped, covered_by("logo")]
+  expect faults_of([Layer { ..terms, x: 100 }, Layer { ..logo, x: 90 }]) == [:cropped]
+}
