@@ -93,6 +93,19 @@ pub fn Version.faults(self, notice: Size, position: Size) -> List<Fault> {
     result.has(fault) == has_fault(self, notice, position, fault)
   }
 
+  // Nothing is blamed on a move or an overlap that the viewer couldn't have seen.
+  claim if result.has(:moving) {
+    position > 0 and @layers[notice].shows_in(@picture, @timeline[position - 1])
+  }
+
+  claim every obstruction: Obstruction {
+    if result.has(:covered(obstruction)) {
+      @layers[notice].shows_in(@picture, @timeline[position]) and any layer in @layers {
+        layer.name == obstruction.layer and layer.shows_in(@picture, @timeline[position])
+      }
+    }
+  }
+
   pose = @pose(notice, position) else return [:absent]
   var faults = List<Fault>()
   if not @limits.is_large_enough(@layers[notice], pose.box, @picture) { faults.push(:too_small) }
