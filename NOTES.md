@@ -16,7 +16,8 @@
 6. None of my crops, cuts or links goes unchecked, even if I misspell something.
 
 ## Other rules
-- A notice that has just appeared hasn't moved. The frame on which a sliding notice arrives has.
+- A notice hasn't moved if none of it was in the picture on the cut's previous frame. The frame on which it's seen to slide into place counts as movement.
+- A layer is only named as in the way if it covers some of the notice inside the crop.
 - A layer with no opacity, width or height isn't shown, so it covers nothing and keeps no claim.
 - A notice that's cut off by the crop isn't also reported as being in the margin.
 - Control characters and those that Unicode calls ignorable, such as a zero-width space or a soft hyphen, aren't counted and don't separate words. A notice that has nothing else is blank.

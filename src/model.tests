@@ -142,7 +142,7 @@ fn World.problems(self, notice: Int, at: Int) -> Set<Text> {
 
   if min(block.width, block.height) * 2 < stated_side { found.add("too_small") }
   if block.opacity < 50 { found.add("faint") }
-  if at > 0 and @blocks[notice][played[at - 1]].opacity > 0 {
+  if at > 0 and @blocks[notice][played[at - 1]].cells().has_any(@crop.cells()) {
     before = @blocks[notice][played[at - 1]].corners()
     for corner, (x, y) in block.corners() {
       distance = F64((x - before[corner].0).pow(2) + (y - before[corner].1).pow(2)).sqrt()
@@ -156,10 +156,9 @@ fn World.problems(self, notice: Int, at: Int) -> Set<Text> {
     found.add("in_margin")
   }
 
+  seen = block.cells().intersection(@crop.cells())
   for layer, path in @blocks {
-    if layer > notice and path[played[at]].cells().has_any(block.cells()) {
-      found.add("covered{layer}")
-    }
+    if layer > notice and path[played[at]].cells().has_any(seen) { found.add("covered{layer}") }
   }
 
   found

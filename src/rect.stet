@@ -31,6 +31,19 @@ pub fn Rect.overlaps(self, other: Rect) -> Bool {
     and max(@y, other.y) < min(@bottom(), other.bottom())
 }
 
+// Returns the area that the two share, if there is any.
+pub fn Rect.part_in(self, other: Rect) -> Rect? {
+  claim (result is not none) == @overlaps(other)
+  claim if result is some(part) {
+    every dot: Dot { part.has(dot) == (@has(dot) and other.has(dot)) }
+  }
+
+  if not @overlaps(other) { return none }
+  x = max(@x, other.x)
+  y = max(@y, other.y)
+  Rect { x, y, width: min(@right(), other.right()) - x, height: min(@bottom(), other.bottom()) - y }
+}
+
 pub fn Rect.contains(self, inner: Rect) -> Bool {
   claim if inner.has_area() {
     result == every dot: Dot {

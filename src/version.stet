@@ -35,10 +35,11 @@ pub fn Version.shows(self, layer: Size, position: Size) -> Bool {
 }
 
 // This compares with the frame that the viewer just saw, so a jump at a splice is movement. A
-// notice that has just appeared hasn't moved.
+// notice that has just appeared in the picture hasn't moved.
 fn Version.is_still(self, notice: Size, position: Size, box: Rect) -> Bool {
   if position == 0 { return true }
   before = @pose(notice, position - 1) else return true
+  if not before.box.overlaps(@picture) { return true }
   @limits.is_still_enough(before.box, box, @picture, @frame_rate)
 }
 
@@ -49,6 +50,7 @@ pub spec fn is_readable(version: Version, notice: Size, position: Size) -> Bool 
   pose = layer.pose_at(frame) else return false
   has_jumped = position > 0
     and layer.pose_at(version.timeline[position - 1]) is some(before)
+    and before.box.overlaps(version.picture)
     and not version.limits.is_still_enough(
       before.box, pose.box, version.picture, version.frame_rate,
     )
@@ -75,12 +77,15 @@ pub spec fn has_fault(version: Version, notice: Size, position: Size, fault: Fau
     :too_small => not limits.is_large_enough(layer, pose.box, picture)
     :moving => position > 0
       and layer.pose_at(version.timeline[position - 1]) is some(before)
+      and before.box.overlaps(picture)
       and not limits.is_still_enough(before.box, pose.box, picture, version.frame_rate)
     :faint => pose.opacity < limits.min_opacity
     :cropped => not picture.contains(pose.box)
     :in_margin => picture.contains(pose.box) and not limits.is_clear_of_margins(pose.box, picture)
     :covered(obstruction) => any above in version.layers[notice + 1..] {
-      above.name == obstruction.layer and above.shows_in(pose.box, frame)
+      above.name == obstruction.layer
+        and pose.box.part_in(picture) is some(seen)
+        and above.shows_in(seen, frame)
     }
   }
 }
@@ -118,8 +123,9 @@ pub fn Version.faults(self, notice: Size, position: Size) -> List<Fault> {
     faults.push(:in_margin)
   }
 
+  seen = pose.box.part_in(@picture) else return faults
   for above in @layers[notice + 1..] {
-    if above.shows_in(pose.box, @timeline[position]) {
+    if above.shows_in(seen, @timeline[position]) {
       faults.push(:covered(Obstruction { layer: above.name }))
     }
   }
