@@ -69,3 +69,13 @@ test "a layer that's outside the picture isn't in the way" {
   expect faults_of([overhanging, Layer { ..logo, x: 99.999 }]) == [:cropped, covered_by("logo")]
   expect faults_of([Layer { ..terms, x: 100 }, Layer { ..logo, x: 90 }]) == [:cropped]
 }
+
+test "a panel that grows away from a notice's edge never covers it" {
+  growing = Keyframes {
+    y: [Keyframe { frame: 0, value: 70 }, Keyframe { frame: 16, value: 45 }],
+    height: [Keyframe { frame: 0, value: 0 }, Keyframe { frame: 16, value: 25 }],
+  }
+
+  layers = [terms, Layer { ..logo, keyframes: growing }]
+  expect version_of(layers, [each(0..17)]).faults(0, 0) == []
+}
