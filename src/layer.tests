@@ -1,4 +1,7 @@
 import json
+import random
+import ./track { Easing, Keyframe }
+import ./units { Thousandths }
 
 fn layer_with(fields: Str) -> Layer {
   json.decode_strict<Layer>(`{"name":"a","x":1,"y":2,"width":30,"height":40,` + fields + "}")
@@ -39,4 +42,32 @@ test "impossible layers are refused" {
     `"keyframes":{"rotation":[]}`,
   )
   expect layer_with(fields) fails json.Error { .. }
+}
+
+// The values are in thousandths.
+fn glide(from: Int, to: Int, last: Frame, easing: Easing) -> Track {
+  [
+    Keyframe { frame: 0, value: Thousandths.units(from), easing },
+    Keyframe { frame: last, value: Thousandths.units(to) },
+  ]
+}
+
+test "edges that are animated together neither cross nor part" (seed: Int, easing: Easing) {
+  var rng = random.new(seed)
+  last = 1 + rng.below(each(50, max_frames - 1))
+  starts = List.filled_by(2, _ => rng.below(1_000_000_000) - 500_000_000)
+  sizes = List.filled_by(2, _ => 1 + rng.below(500_000_000))
+  start = glide(starts[0], starts[1], last, easing)
+  size = glide(sizes[0], sizes[1], last, easing)
+  end = glide(starts[0] + sizes[0], starts[1] + sizes[1], last, easing)
+
+  plain = Layer { name: "a", x: 0, y: 0, width: 1, height: 1 }
+  panel = Layer { ..plain, keyframes: Keyframes { x: start, y: start, width: size, height: size } }
+  neighbor = Layer { ..plain, keyframes: Keyframes { x: end, y: end } }
+  for _ in 0..50 {
+    frame = rng.below(last + 1)
+    box = panel.pose_at(frame)?.box else panic("the panel always has a size")
+    beside = neighbor.pose_at(frame)?.box else panic("so does its neighbor")
+    expect (box.right(), box.bottom()) == (beside.x, beside.y)
+  }
 }
