@@ -52,7 +52,7 @@ Each of a channel's cuts, in each of its crops, is one version. If any part of a
 | `recognition_seconds` (0) | Added to the reading time |
 | `min_seconds` (0) | The least time in all. The total is then rounded up to whole frames |
 
-Numbers are exact, with up to three decimal places, and values between keyframes are rounded to the same. So that the arithmetic stays exact, pixels, frames, seconds and paces go up to 1,000,000, `frame_rate` to 1,000 and `max_speed` to 10,000. Unknown fields, unknown or repeated names, a crop or cut that no channel runs, and a notice whose text is blank or taller than its box are refused.
+Numbers are exact, with up to three decimal places, and between keyframes a layer's opacity and each of its four edges are rounded to the same. So that the arithmetic stays exact, pixels, frames, seconds and paces go up to 1,000,000, `frame_rate` to 1,000 and `max_speed` to 10,000. Unknown fields, unknown or repeated names, a crop or cut that no channel runs, and a notice whose text is blank or taller than its box are refused.
 
 Layers are upright rectangles, so give a rotated one its bounding box. Color and contrast aren't checked.
 
@@ -84,7 +84,7 @@ These are proved of `check_campaign`, for every call that ends in a report or a 
 - **Refusals.** A campaign is refused exactly when its parts don't fit together. In one that's accepted, names are unique, every link names real layers, and every crop and cut is inside the master and in some version.
 - **Versions.** The report has each version once, in order, under its own names. Each is checked with the master's layers and frame rate, its own crop, its channel's rules, and every frame of every segment of its cut.
 - **Notices.** A version reports each notice that it requires once, from back to front, with just the kept claims that call for it.
-- **Keyframes.** On each frame, a layer's values come from the keyframes on either side, at the easing's share of the way, to the nearest thousandth. They hold at the ends, and never overshoot.
+- **Keyframes.** On each frame, a layer's values come from the keyframes on either side, at the easing's share of the way. They hold at the ends, and never overshoot. Its opacity and its four edges are the nearest thousandths to those that the values give.
 - **Geometry.** Two boxes overlap exactly when they share some area. A notice is inside the crop, or clear of the margins, exactly when all of it is. It's large enough exactly when its letters reach the limit as scaled in each direction, and still enough exactly when all four corners keep to the speed limit.
 - **Frames.** A frame counts as readable exactly when the conditions on size, movement, opacity, cropping, margins and overlap all hold at once.
 - **Reading time.** It's the fewest whole frames that give the time the channel asks for, counting all of the words and characters that the text is split into.

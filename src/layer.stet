@@ -1,7 +1,7 @@
 // A rectangular layer of the master, and where it is on each frame.
 import json { Json }
 import ./rect { Dot, Rect }
-import ./track { Track, value_at }
+import ./track { Sample, Track, value_at }
 import ./units { Coordinate, Frame, Percent, PositiveLength, max_frames }
 
 // A property that has keyframes takes its values from them, and not from its field here.
@@ -38,38 +38,45 @@ pub Layer is Json
 
 pub data Pose { box: Rect, opacity: Percent }
 
-spec fn animated(track: Track, resting: Coordinate, frame: Frame) -> Coordinate {
-  value_at(track, frame) else resting
-}
+inline fn animated(track: Track, resting: Coordinate, frame: Frame) -> Sample {
+  claim if track.is_empty() {
+    result.rounded == resting and result.excess == 0
+  } else {
+    value_at(track, frame) == result
+  }
 
-spec fn Layer.is_drawn(self, frame: Frame) -> Bool {
-  @first <= frame <= @last
-    and animated(@keyframes.opacity, @opacity, frame) > 0
-    and animated(@keyframes.width, @width, frame) > 0
-    and animated(@keyframes.height, @height, frame) > 0
+  value_at(track, frame) else Sample { rounded: resting }
 }
 
 // Returns none if the layer draws nothing on this frame of the master.
 pub fn Layer.pose_at(self, frame: Frame) -> Pose? {
-  claim (result is not none) == @is_drawn(frame)
+  spec left = animated(@keyframes.x, @x, frame)
+  spec top = animated(@keyframes.y, @y, frame)
+  spec across = animated(@keyframes.width, @width, frame).length_from(left)
+  spec down = animated(@keyframes.height, @height, frame).length_from(top)
+  spec strength = animated(@keyframes.opacity, @opacity, frame).rounded
+  claim (result is not none)
+    == (@first <= frame <= @last and strength > 0 and across > 0 and down > 0)
+  claim never panics
   claim if result is some(pose) { pose.box.has_area() }
   claim if result is some(pose) {
-    pose.box.x == animated(@keyframes.x, @x, frame)
-      and pose.box.y == animated(@keyframes.y, @y, frame)
-      and pose.box.width == animated(@keyframes.width, @width, frame)
-      and pose.box.height == animated(@keyframes.height, @height, frame)
-      and pose.opacity == animated(@keyframes.opacity, @opacity, frame)
+    pose.box.x == left.rounded
+      and pose.box.y == top.rounded
+      and pose.box.width == across
+      and pose.box.height == down
+      and pose.opacity == strength
   }
 
   if not @first <= frame <= @last { return none }
-  opacity = value_at(@keyframes.opacity, frame) else @opacity
-  width = value_at(@keyframes.width, frame) else @width
-  height = value_at(@keyframes.height, frame) else @height
-  if opacity == 0 or width == 0 or height == 0 { return none }
+  opacity = animated(@keyframes.opacity, @opacity, frame).rounded
+  if opacity == 0 { return none }
 
-  x = value_at(@keyframes.x, frame) else @x
-  y = value_at(@keyframes.y, frame) else @y
-  Pose { box: Rect { x, y, width, height }, opacity }
+  x = animated(@keyframes.x, @x, frame)
+  y = animated(@keyframes.y, @y, frame)
+  width = animated(@keyframes.width, @width, frame).length_from(x)
+  height = animated(@keyframes.height, @height, frame).length_from(y)
+  if width == 0 or height == 0 { return none }
+  Pose { box: Rect { x: x.rounded, y: y.rounded, width, height }, opacity }
 }
 
 // Whether the layer draws anything inside `area`, however faintly.

@@ -95,6 +95,11 @@ pub fn check_notice(version: Version, notice: Size, take claims: List<Text>) -> 
   }
 
   longest = longest_run(readable)
+  prove if longest is some(span) {
+    is_readable(version, notice, span.first)
+      and version.layers[notice].shows_in(version.picture, version.timeline[span.first])
+  }
+
   extra_frames = max(required - (longest?.size() else 0), 0)
 
   NoticeReport {

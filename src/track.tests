@@ -4,7 +4,8 @@ fn values(easing: Easing, from: Coordinate, to: Coordinate) -> Text {
   track = [Keyframe { frame: 1, value: from, easing }, Keyframe { frame: 5, value: to }]
   List
     .filled_by(7, frame => {
-      (value_at(track, frame) else panic("it has keyframes")).text().without_trailing_zeros()
+      (value_at(track, frame)?.rounded else panic("it has keyframes")).text()
+        .without_trailing_zeros()
     })
     .join(" ")
 }
@@ -22,7 +23,7 @@ fn a_tenth_of_the_way(easing: Easing) -> Coordinate? {
   value_at(
     [Keyframe { frame: 0, value: 0, easing }, Keyframe { frame: 900_000, value: 1000 }],
     90_000,
-  )
+  )?.rounded
 }
 
 test a_tenth_of_the_way {
@@ -44,9 +45,9 @@ test "each keyframe eases toward the next one" {
     Keyframe { frame: 10, value: 20 },
     Keyframe { frame: 20, value: 0, easing: :hold },
   ]
-  expect value_at(track, 9) == 5
-  expect value_at(track, 10) == 20
-  expect value_at(track, 15) == 10
+  expect value_at(track, 9)?.rounded == 5
+  expect value_at(track, 10)?.rounded == 20
+  expect value_at(track, 15)?.rounded == 10
 }
 
 test "the longest and farthest move doesn't overflow" {
@@ -54,7 +55,7 @@ test "the longest and farthest move doesn't overflow" {
     Keyframe { frame: 0, value: -1_000_000, easing: :ease_in_out },
     Keyframe { frame: 999_999, value: 1_000_000 },
   ]
-  expect value_at(track, 999_998) == 1_000_000
+  expect value_at(track, 999_998)?.rounded == 1_000_000
 }
 
 expect value_at([], 3) is none
