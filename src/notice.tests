@@ -1,3 +1,4 @@
+import tasks
 import ./cut { Timeline }
 import ./layer { Layer }
 import ./samples { logo, terms, version_of }
@@ -55,4 +56,20 @@ test "reading carries on over a splice, and a failure names the master's frames"
       master_frames: [Span { first: 1, last: 1 }, Span { first: 8, last: 9 }],
     },
   ]
+}
+
+// Each speck covers the notice for one frame, and the notice goes when the last of them does.
+fn count_failures_in_16_mb(specks: Size, frames: Size) -> Int {
+  tasks.isolated(limits: tasks.Limits { memory: 16 << 20 }, () => {
+    var layers: List<Layer> = [Layer { ..terms, last: specks - 1 }]
+    for at in 0..specks {
+      layers.push(Layer { ..logo, name: "speck {at}", first: at, last: at })
+    }
+
+    report_on(layers, List.filled_by(frames, at => at)).failures.size
+  })
+}
+
+test "confetti over a notice in a long cut doesn't fill the memory" {
+  expect count_failures_in_16_mb(1000, 200_000) == 1001
 }
