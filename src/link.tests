@@ -1,3 +1,4 @@
+import tasks
 import ./cut { Timeline }
 import ./layer { Layer }
 import ./samples { offer, terms, version_of }
@@ -53,4 +54,37 @@ test "a shared notice is reported once, with the claims that were kept" {
     ["offer", "gift", "price", "offer"].map(name => Link { claim_layer: name, notice: "terms" })
   [report] = check_links(version_of(layers, [0]), links) else panic("there's one notice")
   expect report.claims == ["offer", "price"]
+}
+
+type Role = obstruction | claim_layer | notice
+
+// A byte for each layer on each frame would be 5 MB.
+test "memory doesn't grow with layers times frames, whatever the layers are for" {
+  set_time_limit(120s)
+  (role, stay) = each(
+    (Role.obstruction, 1),
+    (Role.obstruction, 2000),
+    (Role.claim_layer, 2000),
+    (Role.notice, 1),
+  )
+
+  reported = tasks.isolated(limits: tasks.Limits { memory: 1 << 20 }, () => {
+    var layers: List<Layer> = [Layer { ..terms, opacity: 1 }]
+    var links: List<Link> = [Link { notice: "terms" }]
+    for at in 0..250 {
+      name = "layer {at}"
+      model = if role is :claim_layer { offer } else { terms }
+      layers.push(Layer { ..model, name, first: at, last: at + stay - 1 })
+      match role {
+        :obstruction => {}
+        :claim_layer => links.push(Link { claim_layer: name, notice: "terms" })
+        :notice => links.push(Link { notice: name })
+      }
+    }
+
+    shortfalls(layers, List.filled_by(20_000, at => at), links)
+  })
+
+  expect reported[0] == ("terms", 4)
+  expect reported.size == if role is :notice { 251 } else { 1 }
 }
