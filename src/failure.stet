@@ -1,6 +1,7 @@
 // Gathers a notice's faults into ranges of frames.
 import ./cut { are_master_spans, master_spans }
-import ./span { Span, runs }
+import ./span { Span }
+import ./units { Frame }
 import ./version { Fault, Version, has_fault }
 
 // A range of the cut's frames that share a fault, and where to find those frames in the master.
@@ -41,9 +42,9 @@ pub fn find_failures(version: Version, notice: Size) -> List<Failure> {
   claim are_all_failures(version, notice, result)
   claim are_in_order(result)
 
-  flags_by_fault = flag_faults(version, notice)
+  spans_by_fault = gather_faults(version, notice)
   var failures = List<Failure>()
-  for fault, flags in flags_by_fault {
+  for fault, spans in spans_by_fault {
     invariant every failure in failures { is_true_failure(version, notice, failure) }
     invariant every failure in failures { not _rest.has(failure.fault) }
     invariant failures.all_distinct(failure => (failure.fault, failure.frames.first))
@@ -55,89 +56,119 @@ pub fn find_failures(version: Version, notice: Size) -> List<Failure> {
       }
     }
 
-    failures.append(failures_with(version, notice, fault, flags))
+    failures.append(failures_with(version, notice, fault, spans))
   }
 
   failures.sort_by(failure => failure.frames.first)
   failures
 }
 
-// For each fault that a notice ever has, a flag for each frame of the cut.
-type FaultFlags = Map<Fault, List<Bool>>
+// For each fault that a notice ever has, the ranges of the cut's frames that have it.
+type FaultSpans = Map<Fault, List<Span>>
 
-spec fn is_flagged(flags_by_fault: FaultFlags, position: Int, fault: Fault) -> Bool {
-  flags_by_fault.get(fault) is some(flags) and 0 <= position < flags.size and flags[position]
+spec fn include(spans: [Span], position: Int) -> Bool {
+  any span in spans { span.first <= position <= span.last }
 }
 
-spec fn have_length(flags_by_fault: FaultFlags, length: Int) -> Bool {
-  every fault: Fault {
-    if flags_by_fault.get(fault) is some(flags) { flags.size == length }
+// Whether the spans are in order, with gaps between them, and all come before `end`.
+spec fn are_apart(spans: [Span], end: Int) -> Bool {
+  every at, span in spans {
+    span.last < end and every before in 0..at { spans[before].last + 1 < span.first }
   }
 }
 
-fn flag_faults(version: Version, notice: Size) -> FaultFlags {
+spec fn is_recorded(spans_by_fault: FaultSpans, position: Int, fault: Fault) -> Bool {
+  spans_by_fault.get(fault) is some(spans) and include(spans, position)
+}
+
+spec fn are_all_apart(spans_by_fault: FaultSpans, end: Int) -> Bool {
+  every fault: Fault {
+    if spans_by_fault.get(fault) is some(spans) { are_apart(spans, end) }
+  }
+}
+
+fn gather_faults(version: Version, notice: Size) -> FaultSpans {
   require notice < version.layers.size
-  claim have_length(result, version.timeline.size)
+  claim are_all_apart(result, version.timeline.size)
   claim every fault: Fault {
     every at in 0..version.timeline.size {
-      is_flagged(result, at, fault) == has_fault(version, notice, at, fault)
+      is_recorded(result, at, fault) == has_fault(version, notice, at, fault)
     }
   }
 
-  length = version.timeline.size
-  var flags_by_fault = Map<Fault, List<Bool>>()
-  for position in 0..length {
-    invariant have_length(flags_by_fault, length)
+  var spans_by_fault = Map<Fault, List<Span>>()
+  for position in 0..version.timeline.size {
+    invariant are_all_apart(spans_by_fault, position)
     invariant every fault: Fault {
-      every at in 0..length {
-        is_flagged(flags_by_fault, at, fault)
+      every at in 0..version.timeline.size {
+        is_recorded(spans_by_fault, at, fault)
           == (at < position and has_fault(version, notice, at, fault))
       }
     }
 
-    set_flags(edit flags_by_fault, version.faults(notice, position), position, length)
+    record_faults(edit spans_by_fault, version.faults(notice, position), position)
   }
 
-  flags_by_fault
+  spans_by_fault
 }
 
-fn set_flags(edit flags_by_fault: FaultFlags, faults: [Fault], position: Size, length: Size) {
-  proved require position < length and have_length(flags_by_fault, length)
-  claim have_length(flags_by_fault, length)
+fn record_faults(edit spans_by_fault: FaultSpans, faults: [Fault], position: Frame) {
+  proved require are_all_apart(spans_by_fault, position)
+  claim are_all_apart(spans_by_fault, position + 1)
   claim every fault: Fault {
-    every at in 0..length {
-      is_flagged(flags_by_fault, at, fault)
-        == (is_flagged(old flags_by_fault, at, fault) or (at == position and faults.has(fault)))
+    every at: Int {
+      is_recorded(spans_by_fault, at, fault)
+        == (is_recorded(old spans_by_fault, at, fault) or (at == position and faults.has(fault)))
     }
   }
 
   for done, fault in faults {
-    invariant have_length(flags_by_fault, length)
+    invariant are_all_apart(spans_by_fault, position + 1)
     invariant every other: Fault {
-      every at in 0..length {
-        is_flagged(flags_by_fault, at, other)
-          == (is_flagged(old flags_by_fault, at, other)
+      every at: Int {
+        is_recorded(spans_by_fault, at, other)
+          == (is_recorded(old spans_by_fault, at, other)
             or (at == position and faults[..done].has(other)))
       }
     }
 
-    edit flags = flags_by_fault.get_or_insert_by(fault, () => List.filled(length, false))
-    flags[position] = true
+    edit spans = spans_by_fault.get_or_insert(fault, [])
+    add_frame(edit spans, position)
   }
 }
 
-fn failures_with(version: Version, notice: Size, fault: Fault, flags: [Bool]) -> List<Failure> {
-  proved require notice < version.layers.size and flags.size == version.timeline.size
-  proved require every at in 0..flags.size { flags[at] == has_fault(version, notice, at, fault) }
+fn add_frame(edit spans: List<Span>, position: Frame) {
+  proved require are_apart(spans, position + 1)
+  claim are_apart(spans, position + 1)
+  claim every at: Int {
+    include(spans, at) == (include(old spans, at) or at == position)
+  }
+
+  if spans.last() is some(latest) and latest.last + 1 >= position {
+    spans[spans.size - 1] = Span { first: latest.first, last: position }
+  } else {
+    spans.push(Span { first: position, last: position })
+  }
+}
+
+fn failures_with(version: Version, notice: Size, fault: Fault, spans: [Span]) -> List<Failure> {
+  proved require notice < version.layers.size and are_apart(spans, version.timeline.size)
+  proved require every at in 0..version.timeline.size {
+    include(spans, at) == has_fault(version, notice, at, fault)
+  }
+
   claim every failure in result {
     failure.fault == fault and is_true_failure(version, notice, failure)
   }
 
   claim result.all_distinct(failure => failure.frames.first)
-  claim every at in 0..flags.size {
-    if flags[at] { mentions(result, at, fault) }
+  claim every at in 0..version.timeline.size {
+    if include(spans, at) { mentions(result, at, fault) }
   }
 
-  runs(flags)
-    .map(frames => Failure { fault, frames, master_frames: master_spans(version.timeline, frames) })
+  spans.map(frames => Failure {
+    fault,
+    frames,
+    master_frames: master_spans(version.timeline, frames),
+  })
 }

@@ -41,7 +41,7 @@ spec fn is_whole_run(flags: [Bool], span: Span) -> Bool {
 }
 
 // Returns each run of frames whose flags are set, in order.
-pub fn runs(flags: [Bool]) -> List<Span> {
+fn runs(flags: [Bool]) -> List<Span> {
   require flags.size <= max_frames
   claim every span in result { is_whole_run(flags, span) }
   claim every frame in 0..flags.size { flags[frame] == result.any(span => span.has(frame)) }
