@@ -58,12 +58,11 @@ Layers are upright rectangles, so give a rotated one its bounding box. Color and
 
 ## The library
 
-From a module in src/:
+In your own project, run `stet add DIR ads/smallprint`, where DIR is this folder. [smallprint.stet](smallprint.stet) lists what you can then import.
 
 ```stet
 import io
-import ./campaign { Campaign }
-import ./smallprint { check_campaign }
+import ads/smallprint { Campaign, check_campaign }
 
 fn main() {
   report = check_campaign(Campaign.parse(io.read_stdin()))

@@ -41,9 +41,11 @@ pub data Channel {
 pub Campaign is Json
 
 // An unknown field is refused, since a misspelled rule would otherwise go unchecked.
-pub fn Campaign.parse(source: [u8]) -> Campaign { json.decode_strict<Campaign>(source) }
+pub fn Campaign.parse(source: [u8]) -> Campaign fails json.Error {
+  json.decode_strict<Campaign>(source)
+}
 
-pub fn Crop.picture(self) -> Rect { Rect { x: @x, y: @y, width: @width, height: @height } }
+internal fn Crop.picture(self) -> Rect { Rect { x: @x, y: @y, width: @width, height: @height } }
 
 pub fn Channel.runs_crop(self, crop: Crop) -> Bool {
   // Only a list that leaves a crop out lets a channel skip it. The same goes for a cut.
@@ -144,7 +146,7 @@ spec fn is_valid_cut(campaign: Campaign, cut: Cut) -> Bool {
 }
 
 // Fails with the first Mistake that it finds.
-pub fn Campaign.validate(self) {
+pub fn Campaign.validate(self) fails Mistake {
   claim succeeds == is_valid(self)
   claim if succeeds { leaves_nothing_out(self) }
 

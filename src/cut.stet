@@ -17,13 +17,13 @@ fn frame_count(segments: [Span]) -> Int { segments.sum(segment => segment.size()
 pub type Timeline = List<Frame> where it.size <= max_frames
 
 // The frames of all of the cut's segments, in order.
-pub spec fn Cut.played(self) -> Timeline {
+internal spec fn Cut.played(self) -> Timeline {
   claim result.size == frame_count(@segments)
 
   frames_of(@segments)
 }
 
-pub fn Cut.timeline(self) -> Timeline {
+internal fn Cut.timeline(self) -> Timeline {
   claim result == @played()
 
   // No frame that the viewer sees is left out, and no other is put in.

@@ -49,7 +49,7 @@ inline fn animated(track: Track, resting: Coordinate, frame: Frame) -> Sample {
 }
 
 // Returns none if the layer draws nothing on this frame of the master.
-pub fn Layer.pose_at(self, frame: Frame) -> Pose? {
+internal fn Layer.pose_at(self, frame: Frame) -> Pose? {
   spec left = animated(@keyframes.x, @x, frame)
   spec top = animated(@keyframes.y, @y, frame)
   spec across = animated(@keyframes.width, @width, frame).length_from(left)
@@ -80,7 +80,7 @@ pub fn Layer.pose_at(self, frame: Frame) -> Pose? {
 }
 
 // Whether the layer draws anything inside `area`, however faintly.
-pub fn Layer.shows_in(self, area: Rect, frame: Frame) -> Bool {
+internal fn Layer.shows_in(self, area: Rect, frame: Frame) -> Bool {
   claim result
     == (@pose_at(frame) is some(drawn) and any dot: Dot { drawn.box.has(dot) and area.has(dot) })
 

@@ -32,7 +32,7 @@ spec fn reaches(length: Int, share: Percent, whole: Int) -> Bool {
 
 // Letters stretch with their layer's box, and the direction that's squeezed more decides their
 // size.
-pub fn Limits.is_large_enough(self, layer: Layer, box: Rect, picture: Rect) -> Bool {
+internal fn Limits.is_large_enough(self, layer: Layer, box: Rect, picture: Rect) -> Bool {
   spec stated = layer.text?.height.units else 0
   spec whole = picture.height.units
 
@@ -66,7 +66,7 @@ spec fn squared(number: Int) -> Int { number * number }
 spec fn squared_speed(step: Int, rate: FrameRate) -> Int { squared(step * rate.units * 100) }
 
 // Judges the corner that moves farthest between two frames, so growing counts as moving.
-pub fn Limits.is_still_enough(
+internal fn Limits.is_still_enough(
   self,
   before: Rect,
   box: Rect,
@@ -109,7 +109,7 @@ spec fn Margins.leave(self, dot: Dot, picture: Rect) -> Bool {
     and reaches(picture.last_dot().y - dot.y, @bottom, picture.height.units)
 }
 
-pub fn Limits.is_clear_of_margins(self, box: Rect, picture: Rect) -> Bool {
+internal fn Limits.is_clear_of_margins(self, box: Rect, picture: Rect) -> Bool {
   claim if box.has_area() {
     result == every dot: Dot {
       if box.has(dot) { @margins.leave(dot, picture) }

@@ -63,7 +63,7 @@ spec fn is_just_enough(version: Version, notice: Size, frames: Int) -> Bool {
 }
 
 // Whether all that the report says about this notice is right. Its `claims` depend on the links.
-pub spec fn NoticeReport.describes(self, version: Version, notice: Size) -> Bool {
+internal spec fn NoticeReport.describes(self, version: Version, notice: Size) -> Bool {
   opaque
   @notice == version.layers[notice].name
     and is_just_enough(version, notice, @required_frames)

@@ -66,7 +66,7 @@ pub spec fn is_long_enough(
     }
 }
 
-pub fn ReadingTime.required_frames(self, size: TextSize, rate: FrameRate) -> Int {
+internal fn ReadingTime.required_frames(self, size: TextSize, rate: FrameRate) -> Int {
   claim result >= 1
 
   // It's rounded up: this many frames are enough, and one fewer is not.

@@ -1,4 +1,4 @@
-// The library's entry point, which checks every version of a campaign.
+// Checks every version of a campaign.
 part proofs/smallprint
 
 import json { Json }
