@@ -23,7 +23,6 @@
 - Control characters and those that Unicode calls ignorable, such as a zero-width space or a soft hyphen, aren't counted and don't separate words. A notice that has nothing else is blank.
 - A notice takes at least one frame to read.
 - A notice that several claims share is timed and reported once.
-- Of two equally long readable stretches, the earlier is reported.
 - A notice that's readable throughout a cut that's too short gets its extra frames, and no failing range.
 - A field that's given twice is refused.
 - A cut may reorder or repeat the master's frames.

@@ -88,7 +88,7 @@ These are proved of `check_campaign`, for every call that ends in a report or a 
 - **Frames.** A frame counts as readable exactly when the conditions on size, movement, opacity, cropping, margins and overlap all hold at once.
 - **Reading time.** It's the fewest whole frames that give the time the channel asks for, counting all of the words and characters that the text is split into.
 - **Verdicts.** A notice passes exactly when one unbroken stretch of readable frames lasts that long, a version when all of its required notices pass, and a campaign when all of its versions do. However lax the channel, no version passes with a claim whose notice is never in the picture.
-- **Failures.** A failing notice's extra frames would make its longest stretch enough, and one fewer wouldn't. Its ranges give every fault and obstructing layer of every frame, and nothing else. Each range is whole, is listed once and in order, and has the master's frames that it plays.
+- **Failures.** The stretch that's reported is the earliest of the longest. A failing notice's extra frames would make its longest stretch enough, and one fewer wouldn't. Its ranges give every fault and obstructing layer of every frame, and nothing else. Each range is whole, is listed once and in order, and has the master's frames that it plays.
 
 The proofs start at a `Campaign` and stop at a `Report`. These are only tested:
 
@@ -96,7 +96,6 @@ The proofs start at a `Campaign` and stop at a `Report`. These are only tested:
 - Which mistake a refusal names, and its wording.
 - Splitting text into words and characters, which Stet's `unicode` library does.
 - The shapes of the easing curves, apart from `hold`.
-- Which of two equally long readable stretches is reported.
 - The plain and JSON reports, and the exit codes.
 
 The tests also have examples on each side of each limit, compare 1,000 random campaigns with a slow, separate model, and run the longest master through the built program.

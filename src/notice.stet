@@ -53,7 +53,11 @@ spec fn gives_longest_stretch(report: NoticeReport, version: Version, notice: Si
   }
 
   every span: Span {
-    if is_readable_throughout(version, notice, span) { span.size() <= report.readable_frames() }
+    if is_readable_throughout(version, notice, span) {
+      report.longest_readable is some(best)
+        and span.size() <= report.readable_frames()
+        and (span.size() < report.readable_frames() or best.first <= span.first)
+    }
   }
 }
 

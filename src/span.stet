@@ -45,7 +45,9 @@ fn runs(flags: [Bool]) -> List<Span> {
   require flags.size <= max_frames
   claim every span in result { is_whole_run(flags, span) }
   claim every frame in 0..flags.size { flags[frame] == result.any(span => span.has(frame)) }
-  claim result.all_distinct(span => span.first)
+  claim every at, span in result {
+    every before in 0..at { result[before].last < span.first }
+  }
 
   var found = List<Span>(), first = 0
   for frame, is_set in flags {
@@ -69,6 +71,12 @@ pub fn longest_run(flags: [Bool]) -> Span? {
   claim if result is some(longest) { is_run(flags, longest) }
   claim every other: Span {
     if is_run(flags, other) { result is some(longest) and other.size() <= longest.size() }
+  }
+
+  claim every other: Span {
+    if is_run(flags, other) and result is some(longest) and other.size() == longest.size() {
+      longest.first <= other.first
+    }
   }
 
   runs(flags).max_by(span => span.size())
