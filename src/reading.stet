@@ -33,7 +33,11 @@ fn visible_length(word: Str) -> Int {
   unicode.graphemes(word).list().count(grapheme => grapheme.char_list().any(is_visible))
 }
 
+// Unicode calls this a symbol, but it has no dots, and people use it to make a text look empty.
+const braille_blank: Char = '\u{2800}'
+
 fn is_visible(char: Char) -> Bool {
+  if char == braille_blank { return false }
   not unicode.is_default_ignorable(char) and unicode.category(char) is not :control
 }
 

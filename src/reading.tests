@@ -101,6 +101,7 @@ table Hidden         | written: Str {
   right_to_left      | "\u{200f}"
   word_joiner        | "\u{2060}"
   isolate            | "\u{2066}"
+  braille_blank      | "\u{2800}"
   hangul_filler      | "\u{3164}"
   variation_selector | "\u{fe0f}"
   byte_order_mark    | "\u{feff}"
