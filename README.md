@@ -17,7 +17,7 @@ The [example](examples/broadband.json)'s [report](examples/broadband.txt) begins
 
 Frames are the cut's own, with the master's beside a failing range where they differ. "Needs 43 more" means that the longest readable stretch has to grow by 43 frames.
 
-The exit code is 0 if every version passes, 1 if any fails, 2 for bad input, and 3 if the report couldn't be written.
+The exit code is 0 if every version passes, 1 if any fails, 2 for bad input, and 3 if the report couldn't be written. A closed pipe ends it with 141, as it does other commands.
 
 ## The campaign file
 
@@ -36,7 +36,7 @@ Frames count from 0, and a range includes both `first` and `last`. Positions are
 
 Keyframes replace the layer's own value, and hold before the first and after the last. An easing leads to the next keyframe, and is `linear`, `hold`, `ease_in` or `ease_out` (quadratic), or `ease_in_out` (smoothstep).
 
-Each of a channel's cuts, in each of its crops, is one version. If any part of a claim is ever in that version's picture, its notice needs one unbroken stretch of readable frames. On a readable frame, the notice's box is wholly inside the crop, no visible layer in front overlaps it, and it meets all of the channel's `limits`. Being exactly on a limit or an edge passes.
+Each of a channel's cuts, in each of its crops, is one version. If any part of a claim is ever in that version's picture, its notice needs one unbroken stretch of readable frames. On a readable frame, the notice's box is wholly inside the crop, no visible layer in front overlaps it, and it meets all of the channel's `limits`. Being exactly on a limit or an edge passes. But speed is measured between rounded positions, so keep a moving notice 0.002 pixels a frame under its limit.
 
 | `limits` | Meaning |
 |-|-|
@@ -86,17 +86,19 @@ These are proved of `check_campaign`, for every call that ends in a report or a 
 - **Keyframes.** On each frame, a layer's values come from the keyframes on either side, at the easing's share of the way. They hold at the ends, and never overshoot. Its opacity and its four edges are the nearest thousandths to those that the values give.
 - **Geometry.** Two boxes overlap exactly when they share some area. A notice is inside the crop, or clear of the margins, exactly when all of it is. It's large enough exactly when its letters reach the limit as scaled in each direction, and still enough exactly when all four corners keep to the speed limit.
 - **Frames.** A frame counts as readable exactly when the conditions on size, movement, opacity, cropping, margins and overlap all hold at once.
-- **Reading time.** It's the fewest whole frames that give the time the channel asks for, counting all of the words and characters that the text is split into.
+- **Reading time.** It's the fewest whole frames that give the time the channel asks for, for the words and characters that are counted. Each word that the text is split into is counted, unless no visible character is found in it.
 - **Verdicts.** A notice passes exactly when one unbroken stretch of readable frames lasts that long, a version when all of its required notices pass, and a campaign when all of its versions do. However lax the channel, no version passes with a claim whose notice is never in the picture.
-- **Failures.** The stretch that's reported is the earliest of the longest. A failing notice's extra frames would make its longest stretch enough, and one fewer wouldn't. Its ranges give every fault and obstructing layer of every frame, and nothing else. Each range is whole, is listed once and in order, and has the master's frames that it plays.
+- **Failures.** The stretch that's reported is the earliest of the longest. A failing notice's extra frames would make its longest stretch enough, and one fewer wouldn't. Its ranges give every fault and obstructing layer of every frame, and nothing else. Each range is whole, is listed once and in order, and has the master's frames that it plays. No layer outside the picture is named as in the way, and no notice is called moving on the frame when it enters the picture.
 
 The proofs start at a `Campaign` and stop at a `Report`. These are only tested:
 
 - Reading the JSON, with its defaults and its refusal of unknown or repeated fields.
 - Which mistake a refusal names, and its wording.
-- Splitting text into words and characters, which Stet's `unicode` library does.
+- Splitting text into words and characters, which Stet's `unicode` library does, and counting a word's visible characters.
 - The shapes of the easing curves, apart from `hold`.
 - The plain and JSON reports, and the exit codes.
+- That memory doesn't grow with layers times frames, as the time does.
+- That another project can add and import the library.
 
 The tests also have examples on each side of each limit, compare 1,000 random campaigns with a slow, separate model, and run the longest master through the built program.
 
