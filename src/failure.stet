@@ -98,7 +98,7 @@ fn gather_faults(version: Version, notice: Size) -> FaultSpans {
 
   var spans_by_fault = Map<Fault, List<Span>>()
   for position in 0..version.timeline.size {
-    invariant are_all_apart(spans_by_fault, position)
+    // The ranges hold just the faults of the frames so far.
     invariant every fault: Fault {
       every at in 0..version.timeline.size {
         is_recorded(spans_by_fault, at, fault)

@@ -109,8 +109,9 @@ pub inline fn value_at(track: Track, frame: Frame) -> Sample? {
     }
   }
 
+  if track.is_empty() { return none }
   next = track.partition_point(keyframe => keyframe.frame <= frame)
-  if next == 0 { return Sample { rounded: (try track.first()).value } }
+  if next == 0 { return Sample { rounded: track[0].value } }
   if next == track.size { return Sample { rounded: track[next - 1].value } }
   interpolate(track[next - 1], track[next], frame)
 }

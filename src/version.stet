@@ -96,6 +96,8 @@ pub fn Version.faults(self, notice: Size, position: Size) -> List<Fault> {
   claim result.is_empty() == is_readable(self, notice, position)
   claim every fault: Fault {
     result.has(fault) == has_fault(self, notice, position, fault)
+  } by {
+    cases fault
   }
 
   // Nothing is blamed on a move or an overlap that the viewer couldn't have seen.
