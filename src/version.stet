@@ -96,8 +96,6 @@ pub fn Version.faults(self, notice: Size, position: Size) -> List<Fault> {
   claim result.is_empty() == is_readable(self, notice, position)
   claim every fault: Fault {
     result.has(fault) == has_fault(self, notice, position, fault)
-  } by {
-    cases fault
   }
 
   // Nothing is blamed on a move or an overlap that the viewer couldn't have seen.
@@ -126,7 +124,22 @@ pub fn Version.faults(self, notice: Size, position: Size) -> List<Fault> {
   }
 
   seen = pose.box.part_in(@picture) else return faults
-  for above in @layers[notice + 1..] {
+  spec own_faults = faults
+  for done, above in @layers[notice + 1..] {
+    // Without these, the proof takes a long search.
+    invariant faults.is_empty()
+      == (own_faults.is_empty() and every at in notice + 1..notice + 1 + done {
+        not @layers[at].shows_in(seen, @timeline[position])
+      })
+
+    invariant every fault: Fault {
+      faults.has(fault)
+        == (own_faults.has(fault)
+          or (fault is :covered(obstruction) and any layer in @layers[notice + 1..][..done] {
+            layer.name == obstruction.layer and layer.shows_in(seen, @timeline[position])
+          }))
+    }
+
     if above.shows_in(seen, @timeline[position]) {
       faults.push(:covered(Obstruction { layer: above.name }))
     }
