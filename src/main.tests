@@ -1,6 +1,8 @@
 // These tests run the real main on a simulated machine.
 import server/scenarios { CommandResult, run_command, start_command }
-import ./samples { broadband_json }
+import ./campaign { Channel }
+import ./layer { Lettering }
+import ./samples { broadband_json, tv_spot, tv_spot_with }
 
 const broadband_report: [u8] = embed "../examples/broadband.txt"
 
@@ -66,5 +68,60 @@ test "a reader that goes away ends the tool with 141" with scenarios {
     process = start_command("ad.json")
     process.close_output()
     expect process.wait_for_exit(1m) == 141
+  })
+}
+
+fn run_on(campaign: Campaign) -> CommandResult { run_command("", input: json.encode(campaign)) }
+
+fn spot_passes(detail: Str) -> CommandResult {
+  stdout = "PASS tv / wide / main\n  {detail}\n1 of 1 version passed\n"
+  CommandResult { exit_code: 0, stdout }
+}
+
+fn spot_fails(detail: Str, failure: Str) -> CommandResult {
+  stdout = "FAIL tv / wide / main\n  {detail}\n    {failure}\n0 of 1 version passed\n"
+  CommandResult { exit_code: 1, stdout }
+}
+
+test "the tv spot passes with no frame to spare" with scenarios {
+  with_tool(() => {
+    expect run_on(tv_spot())
+      == spot_passes("terms (for offer): takes 100 frames, readable for 100 (0-99)")
+  })
+}
+
+const japanese_terms =
+  "新規のお客様に限ります。最低契約期間は二十四か月です。十三か月目から通常料金になります。"
+
+test "a Japanese or Thai notice is refused by a channel that only counts words" with scenarios {
+  campaign = tv_spot_with(each(japanese_terms, "เฉพาะลูกค้าใหม่", "Terms apply 円"))
+  with_tool(() => {
+    expect run_on(campaign)
+      == refusal(`the channel "tv" needs characters_per_minute to time the notice "terms"`)
+  })
+}
+
+test "a Japanese notice is timed by its characters, on every channel" with scenarios {
+  with_tool(() => {
+    var campaign = tv_spot_with(japanese_terms)
+    web = Channel { ..campaign.channels[0], name: "web" }
+    campaign.channels[0].reading_time.characters_per_minute = 240
+    expect run_on(campaign) == spot_fails(
+      "terms (for offer): takes 325 frames, readable for 100 (0-99), needs 225 more",
+      "frames 100-749: not shown",
+    )
+
+    campaign.channels.push(web)
+    expect run_on(campaign)
+      == refusal(`the channel "web" needs characters_per_minute to time the notice "terms"`)
+  })
+}
+
+test "a Korean notice is timed by its words, whatever its claim is written in" with scenarios {
+  with_tool(() => {
+    var campaign = tv_spot_with("신규 고객에 한함")
+    campaign.master.layers[0].text = Lettering { content: "半額", height: 90 }
+    expect run_on(campaign)
+      == spot_passes("terms (for offer): takes 65 frames, readable for 100 (0-99)")
   })
 }

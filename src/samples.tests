@@ -36,3 +36,27 @@ pub fn version_of(layers: [Layer], timeline: Timeline) -> Version {
 pub const broadband_json: [u8] = embed "../examples/broadband.json"
 
 pub fn broadband() -> Campaign { Campaign.parse(broadband_json) }
+
+// One version, which passes with no frame to spare. Its layers are the offer and then its terms.
+pub fn tv_spot() -> Campaign {
+  source = `
+    {"master": {"width": 1920, "height": 1080, "frame_rate": 25, "frames": 750, "layers": [
+      {"name": "offer", "x": 700, "y": 300, "width": 500, "height": 200},
+      {"name": "terms", "x": 200, "y": 900, "width": 1500, "height": 100, "last": 99,
+       "text": {"content": "New customers only. Minimum term applies. See site for details.",
+                "height": 30}}
+    ]},
+    "links": [{"claim": "offer", "notice": "terms"}],
+    "crops": [{"name": "wide", "x": 0, "y": 0, "width": 1920, "height": 1080}],
+    "cuts": [{"name": "main", "segments": [{"first": 0, "last": 749}]}],
+    "channels": [{"name": "tv", "limits": {"min_text_height": 2.5},
+                  "reading_time": {"words_per_minute": 300, "recognition_seconds": 2}}]}
+    `
+  Campaign.parse(source)
+}
+
+pub fn tv_spot_with(notice: Str) -> Campaign {
+  var campaign = tv_spot()
+  campaign.master.layers[1].text = Lettering { content: notice, height: 30 }
+  campaign
+}
