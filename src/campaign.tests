@@ -1,6 +1,6 @@
 import ./layer { Lettering }
 import ./limits { Margins }
-import ./samples { broadband, broadband_json }
+import ./samples { broadband, broadband_json, tv_spot }
 import ./span { Span }
 
 // Returns what's wrong with the example after a change to it.
@@ -66,6 +66,73 @@ test "a notice's letters fit in its box" {
   expect complaint(c => c.master.layers[2].height = 34) is none
   expect complaint(c => c.master.layers[2].height = 33.999)
     == `the notice "terms" has letters that are taller than its box`
+}
+
+table Phrase     | written: Str              | needs_pace: Bool {
+  english        | "Terms apply "            | false
+  long_word      | "Mindestvertragslaufzeit" | false
+  korean         | "고객"                    | false
+  hindi          | "शर्तें"                     | false
+  shared_signs   | "。ー฿"                   | false
+  unseen_khmer   | "\u{17b4}"                | false
+  han            | "円"                      | true
+  rare_han       | "\u{20bb7}"               | true
+  hiragana       | "の"                      | true
+  katakana       | "ｶ"                       | true
+  thai           | "ก"                       | true
+  thai_tone_mark | "a\u{e48}"                | true
+  lao            | "ກ"                       | true
+  khmer          | "ក"                       | true
+  myanmar        | "က"                       | true
+  tibetan        | "ཀ"                       | true
+}
+
+type Use = unlinked | claim_layer | notice | spoken_notice
+
+// The added layers start after the cut ends, since a refusal doesn't depend on what's in a version.
+test "each channel needs a pace for characters just when a linked notice does" (
+  texts: List<(Use, Phrase, Phrase)>,
+  paced: List<Bool>,
+) {
+  var campaign = tv_spot(), unspaced = List<Text>(), unpaced = List<Text>()
+  campaign.cuts[0].segments = [Span { first: 0, last: 99 }]
+  for at, (use, start, end) in texts {
+    name = "text {at}"
+    text = Lettering { content: "{start.written}*{end.written}", height: 30 }
+    campaign.master.layers.push(Layer { ..campaign.master.layers[0], name, first: 100, text })
+    match use {
+      :unlinked => {}
+      :claim_layer => campaign.links.push(Link { claim_layer: name, notice: "terms" })
+      :notice => campaign.links.push(Link { claim_layer: "offer", notice: name })
+      :spoken_notice => campaign.links.push(Link { notice: name })
+    }
+
+    if use is :notice | :spoken_notice and (start.needs_pace or end.needs_pace) {
+      unspaced.push(name)
+    }
+  }
+
+  campaign.channels[0].reading_time.characters_per_minute = 240
+  for at, has_pace in paced {
+    var channel = Channel { ..campaign.channels[0], name: "channel {at}" }
+    if not has_pace {
+      channel.reading_time.characters_per_minute = none
+      unpaced.push(channel.name)
+    }
+
+    campaign.channels.push(channel)
+  }
+
+  complaints = unpaced.flat_map(channel => unspaced.map(notice => {
+    "the channel \"{channel}\" needs characters_per_minute to time the notice \"{notice}\""
+  }))
+
+  campaign.validate() catch mistake {
+    expect complaints.has(mistake.message())
+    return
+  }
+
+  expect complaints == []
 }
 
 fn parse_edited(from: Str, to: Str) -> Campaign {

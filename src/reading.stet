@@ -41,6 +41,16 @@ fn is_visible(char: Char) -> Bool {
   not unicode.is_default_ignorable(char) and unicode.category(char) is not :control
 }
 
+// Whether any visible character is in a script that puts no spaces between its words. A count of
+// words says little about such a text, since a whole sentence would be one.
+pub fn has_unspaced_script(text: Str) -> Bool {
+  text.char_list().any(char => is_unspaced(unicode.script(char)) and is_visible(char))
+}
+
+fn is_unspaced(script: unicode.Script) -> Bool {
+  script is :han | :hiragana | :katakana | :thai | :lao | :khmer | :myanmar | :tibetan
+}
+
 // Whether a viewer who first has to spot the notice gets through `count` items in this many frames.
 // That is, (frames / rate - recognition) * pace / 60 >= count, with the fractions cleared.
 spec fn gets_through(
@@ -68,6 +78,13 @@ pub spec fn is_long_enough(
     } else {
       true
     }
+}
+
+// Whether this many frames allow for each of the text's characters, where words are no measure.
+pub spec fn allows_for_script(time: ReadingTime, text: Str, rate: FrameRate, frames: Int) -> Bool {
+  if not has_unspaced_script(text) { return true }
+  pace = time.characters_per_minute else return false
+  gets_through(TextSize.measure(text).characters, pace, time.recognition_seconds, frames, rate)
 }
 
 internal fn ReadingTime.required_frames(self, size: TextSize, rate: FrameRate) -> Int {

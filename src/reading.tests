@@ -54,6 +54,30 @@ test "there's no limit on the number of words, or on the length of one" {
   expect TextSize.measure("個".repeat(70_000)) == TextSize { words: 1, characters: 70_000 }
 }
 
+test "the unspaced scripts are these eight, apart from Khmer's two invisible vowels" {
+  var expected = Set<Int>()
+  for script in ["Han", "Hiragana", "Katakana", "Thai", "Lao", "Khmer", "Myanmar", "Tibetan"] {
+    ranges = unicode.property_ranges("Script={script}") else panic("Unicode has this script")
+    for range in ranges.chunks(2) {
+      for code in range[0]..=range[1] {
+        if code != 0x17b4 and code != 0x17b5 { expected.add(code) }
+      }
+    }
+  }
+
+  expect codes_where(char => has_unspaced_script("{char}")) == expected.keys().sorted()
+}
+
+// Tries every character in Unicode.
+fn codes_where(is_wanted: fn(Char) -> Bool) -> List<Int> {
+  var codes = List<Int>()
+  for code in 0..=0x10ffff {
+    if Char.of(u32(code)) is some(char) and is_wanted(char) { codes.push(code) }
+  }
+
+  codes
+}
+
 // A person sees each of these as one character.
 table Mark | written: Str {
   letter   | "a"

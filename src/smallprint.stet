@@ -6,6 +6,7 @@ import ./campaign { Campaign, Channel, Crop, is_valid, leaves_nothing_out }
 import ./cut { Cut }
 import ./link { are_its_reports, check_links, keeps_its_notices }
 import ./notice { NoticeReport }
+import ./reading { allows_for_script }
 import ./rect { Rect }
 import ./version { Version }
 
@@ -93,6 +94,16 @@ spec fn describe_each(reports: [VersionReport], campaign: Campaign, choices: [Ch
     and every at, report in reports { report.describes(campaign, choices[at]) }
 }
 
+// Whether the time that the report asks for suits the script that its notice is written in.
+spec fn suits_its_script(report: NoticeReport, campaign: Campaign, channel: Channel) -> Bool {
+  rate = campaign.master.frame_rate
+  every layer in campaign.master.layers {
+    if layer.name == report.notice and layer.text is some(text) {
+      allows_for_script(channel.reading_time, text.content, rate, report.required_frames)
+    }
+  }
+}
+
 // Fails with a campaign.Mistake if the campaign's parts don't fit together.
 pub fn check_campaign(campaign: Campaign) -> Report {
   claim succeeds == is_valid(campaign)
@@ -104,6 +115,15 @@ pub fn check_campaign(campaign: Campaign) -> Report {
   // No version is dropped, repeated, mislabeled or given another's notices.
   claim if succeeds {
     describe_each(result.versions, campaign, all_choices(campaign))
+  }
+
+  // A notice that has no spaces between its words is never timed by its words alone.
+  claim if succeeds {
+    every at, version in result.versions {
+      every report in version.notices {
+        suits_its_script(report, campaign, all_choices(campaign)[at].channel)
+      }
+    }
   }
 
   campaign.validate()
