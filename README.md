@@ -48,11 +48,17 @@ Each of a channel's cuts, in each of its crops, is one version. If any part of a
 | `reading_time` | Meaning |
 |-|-|
 | `words_per_minute` | Words are separated by whitespace |
-| `characters_per_minute`? | The slower pace decides, and whitespace isn't counted. Set this for languages such as Japanese, where a sentence would be one word |
+| `characters_per_minute`? | The slower pace decides, and whitespace isn't counted. It's required for languages such as Japanese, where a sentence would be one word (see below) |
 | `recognition_seconds` (0) | Added to the reading time |
 | `min_seconds` (0) | The least time in all. The total is then rounded up to whole frames |
 
-Numbers are exact, with up to three decimal places, and between keyframes a layer's opacity and each of its four edges are rounded to the same. So that the arithmetic stays exact, pixels, frames, seconds and paces go up to 1,000,000, `frame_rate` to 1,000 and `max_speed` to 10,000. Unknown fields, unknown or repeated names, a crop or cut that no channel runs, and a notice whose text is blank or taller than its box are refused.
+Numbers are exact, with up to three decimal places, and between keyframes a layer's opacity and each of its four edges are rounded to the same. So that the arithmetic stays exact, pixels, frames, seconds and paces go up to 1,000,000, `frame_rate` to 1,000 and `max_speed` to 10,000.
+
+A campaign is refused, and gets no report, if it has:
+
+- Unknown fields, unknown or repeated names, or a crop or cut that no channel runs.
+- A notice whose text is blank or taller than its box.
+- A linked notice with even one visible character in the Han, Hiragana, Katakana, Thai, Lao, Khmer, Myanmar or Tibetan script, and any channel with no `characters_per_minute`, whichever crops and cuts it runs. Text in other scripts can be timed by its words, however long they are.
 
 Layers are upright rectangles, so give a rotated one its bounding box. Color and contrast aren't checked.
 

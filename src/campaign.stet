@@ -4,7 +4,7 @@ import ./cut { Cut }
 import ./layer { Layer }
 import ./limits { Limits }
 import ./link { Link }
-import ./reading { ReadingTime, TextSize }
+import ./reading { ReadingTime, TextSize, has_unspaced_script }
 import ./rect { Rect }
 import ./units { FrameRate, Length, PositiveLength, max_frames }
 
@@ -73,6 +73,7 @@ pub type Mistake =
   | notice_without_text(Text)
   | overflowing_notice(Text)
   | own_notice(Text)
+  | missing_pace(Text, Text)  // A channel, and the notice that it can't time.
 
 pub fn Mistake.message(self) -> Text {
   match self {
@@ -85,6 +86,8 @@ pub fn Mistake.message(self) -> Text {
     :notice_without_text(name) => "the notice \"{name}\" has no text"
     :overflowing_notice(name) => "the notice \"{name}\" has letters that are taller than its box"
     :own_notice(name) => "the claim \"{name}\" can't be its own notice"
+    :missing_pace(channel, notice) =>
+      "the channel \"{channel}\" needs characters_per_minute to time the notice \"{notice}\""
   }
 }
 
@@ -126,6 +129,11 @@ spec fn is_valid_link(campaign: Campaign, link: Link) -> Bool {
     and notice.text is some(text)
     and TextSize.measure(text.content).words > 0
     and text.height <= notice.height
+    and (not has_unspaced_script(text.content) or all_count_characters(campaign.channels))
+}
+
+spec fn all_count_characters(channels: [Channel]) -> Bool {
+  every channel in channels { channel.reading_time.characters_per_minute is not none }
 }
 
 spec fn is_valid_channel(campaign: Campaign, channel: Channel) -> Bool {
@@ -188,6 +196,14 @@ fn Campaign.validate_link(self, link: Link) {
 
   // Only the box is checked for cropping and overlap, so letters outside it could be lost unseen.
   if text.height > notice.height { fail Mistake.overflowing_notice(link.notice) }
+
+  if has_unspaced_script(text.content) {
+    for channel in @channels {
+      if channel.reading_time.characters_per_minute is none {
+        fail Mistake.missing_pace(channel.name, link.notice)
+      }
+    }
+  }
 
   name = link.claim_layer else return
   if not @master.layers.any(layer => layer.name == name) { fail Mistake.unknown(:layer, name) }

@@ -6,7 +6,7 @@ import ./campaign { Campaign, Channel, Crop, is_valid, leaves_nothing_out }
 import ./cut { Cut }
 import ./link { are_its_reports, check_links, keeps_its_notices }
 import ./notice { NoticeReport }
-import ./reading { allows_for_script }
+import ./reading { TextSize, allows_for_script, has_unspaced_script, is_long_enough }
 import ./rect { Rect }
 import ./version { Version }
 
@@ -65,6 +65,8 @@ spec fn all_choices(campaign: Campaign) -> List<Choice> {
   claim every choice in result {
     choice.channel.runs_crop(choice.crop) and choice.channel.runs_cut(choice.cut)
   }
+
+  claim every choice in result { campaign.channels.has(choice.channel) }
 
   campaign.channels.flat_map(channel => channel_choices(campaign, channel))
 }
@@ -134,6 +136,7 @@ pub fn check_campaign(campaign: Campaign) -> Report {
     channel => check_channel(campaign, channel),
     channel => channel_choices(campaign, channel),
   )
+  proof versions_suit_scripts(campaign, versions, all_choices(campaign))
   Report { passes: versions.all(version => version.passes), versions }
 }
 

@@ -1,6 +1,7 @@
-// Why reports still line up with their versions after lists of them are joined.
+// The lemmas behind check_campaign's claims.
 part of smallprint
 
+// Reports still line up with their versions after lists of them are joined.
 proof fn lists_line_up<T: Exact>(
   campaign: Campaign,
   items: [T],
@@ -13,5 +14,49 @@ proof fn lists_line_up<T: Exact>(
   if items.last() is some(last) {
     rest = items[..items.size - 1]
     lists_line_up(campaign, rest, reports, choices)
+  }
+}
+
+proof fn versions_suit_scripts(campaign: Campaign, versions: [VersionReport], choices: [Choice]) {
+  require is_valid(campaign), describe_each(versions, campaign, choices)
+  require every choice in choices { campaign.channels.has(choice.channel) }
+  claim every at, version in versions {
+    every report in version.notices { suits_its_script(report, campaign, choices[at].channel) }
+  } by {
+    notices_suit_scripts(campaign, version, choices[at])
+  }
+}
+
+// A notice is only reported if a link names it, so a valid campaign has the pace that it needs.
+proof fn notices_suit_scripts(campaign: Campaign, version: VersionReport, choice: Choice) {
+  require is_valid(campaign), version.describes(campaign, choice)
+  require campaign.channels.has(choice.channel)
+  claim every report in version.notices { suits_its_script(report, campaign, choice.channel) }
+
+  prove every report in version.notices {
+    any link in campaign.links { link.notice == report.notice }
+  }
+
+  prove every report in version.notices {
+    any layer in campaign.master.layers {
+      layer.name == report.notice
+        and layer.text is some(text)
+        and is_long_enough(
+          choice.channel.reading_time,
+          TextSize.measure(text.content),
+          campaign.master.frame_rate,
+          report.required_frames,
+        )
+    }
+  }
+
+  prove every link in campaign.links {
+    every layer in campaign.master.layers {
+      if layer.name == link.notice
+          and layer.text is some(text)
+          and has_unspaced_script(text.content) {
+        choice.channel.reading_time.characters_per_minute is not none
+      }
+    }
   }
 }
