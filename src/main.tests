@@ -1,8 +1,10 @@
 // These tests run the real main on a simulated machine.
 import server/scenarios { CommandResult, run_command, start_command }
 import ./campaign { Channel }
-import ./layer { Lettering }
+import ./layer { Layer, Lettering }
 import ./samples { broadband_json, tv_spot, tv_spot_with }
+import ./span { Span }
+import ./units { max_frames }
 
 const broadband_report: [u8] = embed "../examples/broadband.txt"
 
@@ -123,5 +125,42 @@ test "a Korean notice is timed by its words, whatever its claim is written in" w
     campaign.master.layers[0].text = Lettering { content: "半額", height: 90 }
     expect run_on(campaign)
       == spot_passes("terms (for offer): takes 65 frames, readable for 100 (0-99)")
+  })
+}
+
+test "a claim that's never in the master's picture is refused" with scenarios {
+  var campaign = tv_spot()
+  offer = campaign.master.layers[0]
+  campaign.master.layers[0] = each(
+    Layer { ..offer, first: 2500 },
+    Layer { ..offer, first: 750 },
+    Layer { ..offer, opacity: 0 },
+    Layer { ..offer, x: 1920 },
+  )
+  campaign.master.layers[1].last = 1
+  with_tool(() => {
+    expect run_on(campaign) == refusal(`the claim "offer" is never in the master's picture`)
+  })
+}
+
+test "a faint sliver of a claim is accepted, though the cut leaves it out" with scenarios {
+  with_tool(() => {
+    var campaign = tv_spot()
+    offer = campaign.master.layers[0]
+    campaign.master.layers[0] = Layer { ..offer, first: 749, x: 1919.999, opacity: 0.001 }
+    campaign.cuts[0].segments = [Span { first: 0, last: 748 }]
+    expect run_on(campaign) == spot_passes("no notice is required")
+  })
+}
+
+test "a notice that's never shown fails, and isn't refused" with scenarios {
+  with_tool(() => {
+    var campaign = tv_spot()
+    terms = campaign.master.layers[1]
+    campaign.master.layers[1] = Layer { ..terms, first: 2500, last: max_frames - 1 }
+    expect run_on(campaign) == spot_fails(
+      "terms (for offer): takes 100 frames, never readable, needs 100 more",
+      "frames 0-749: not shown",
+    )
   })
 }
