@@ -1,7 +1,8 @@
-import ./layer { Lettering }
+import ./layer { Keyframes, Lettering }
 import ./limits { Margins }
 import ./samples { broadband, broadband_json, tv_spot }
 import ./span { Span }
+import ./track { Keyframe }
 
 // Returns what's wrong with the example after a change to it.
 fn complaint(change: fn(edit Campaign)) -> Text? {
@@ -133,6 +134,54 @@ test "each channel needs a pace for characters just when a linked notice does" (
   }
 
   expect complaints == []
+}
+
+// The example's master is 1920 by 1080, and has 375 frames.
+fn complaint_of_claim(take added: Layer) -> Text? {
+  complaint(c => {
+    c.master.layers.insert(0, added)
+    c.links.push(Link { claim_layer: added.name, notice: "terms" })
+  })
+}
+
+const price = Layer { name: "price", x: 0, y: 0, width: 10, height: 10 }
+const unseen_price = `the claim "price" is never in the master's picture`
+
+test "a claim has to cross an edge of the master, and not just touch it" {
+  (touching, crossing) = each(
+    (Layer { ..price, x: -10 }, Layer { ..price, x: -9.999 }),
+    (Layer { ..price, y: -10 }, Layer { ..price, y: -9.999 }),
+    (Layer { ..price, x: 1920 }, Layer { ..price, x: 1919.999 }),
+    (Layer { ..price, y: 1080 }, Layer { ..price, y: 1079.999 }),
+  )
+  expect complaint_of_claim(touching) == unseen_price
+  expect complaint_of_claim(crossing) is none
+}
+
+test "any one of the master's frames is enough for a claim" {
+  frame = each(0, 200, 374)
+  expect complaint_of_claim(Layer { ..price, first: frame, last: frame }) is none
+  expect complaint_of_claim(Layer { ..price, first: 375 }) == unseen_price
+}
+
+// The price crosses the master between two keyframes, and is only in it on this frame.
+fn darting_price(frame: Int) -> Layer {
+  x = [Keyframe { frame: frame - 1, value: -10 }, Keyframe { frame: frame + 1, value: 1920 }]
+  Layer { ..price, keyframes: Keyframes { x } }
+}
+
+test "a claim that moves has to be in the picture while it and the master last" {
+  expect complaint_of_claim(darting_price(374)) is none
+  expect complaint_of_claim(darting_price(375)) == unseen_price
+  expect complaint_of_claim(Layer { ..darting_price(100), last: 99 }) == unseen_price
+  expect complaint_of_claim(Layer { ..darting_price(100), first: 101 }) == unseen_price
+}
+
+test "a claim may be outside every crop, and a layer that's no claim may be outside the master" {
+  var campaign = tv_spot()
+  campaign.crops[0].width = 700
+  campaign.master.layers.push(Layer { ..price, x: 1920 })
+  campaign.validate()
 }
 
 fn parse_edited(from: Str, to: Str) -> Campaign {

@@ -7,6 +7,7 @@ import ./notice { NoticeReport }
 import ./smallprint { check_campaign }
 
 const master_frames = 12
+const master_side = 12
 const layer_count = 4
 const frame_rate = 4
 const picture_side = 10  // So a pixel is 10% of the picture.
@@ -99,7 +100,8 @@ fn World.campaign_json(self) -> Text {
   links = @links.map(((from, to)) => "\{\"claim\": \"{from}\", \"notice\": \"{to}\"}")
   segments = @segments.map(((first, last)) => "\{\"first\": {first}, \"last\": {last}}")
   """
-    \{"master": \{"width": 12, "height": 12, "frame_rate": {frame_rate}, "frames": {master_frames},
+    \{"master": \{"width": {master_side}, "height": {master_side},
+        "frame_rate": {frame_rate}, "frames": {master_frames},
         "layers": {list_json(List.filled_by(layer_count, layer => @layer_json(layer)))}},
       "links": {list_json(links)},
       "crops": [\{"name": "crop", "x": {@crop.x}, "y": {@crop.y},
@@ -180,6 +182,12 @@ fn World.longest_read(self, notice: Int) -> Int {
   longest
 }
 
+fn World.unseen_claims(self) -> List<Int> {
+  master = Block { x: 0, y: 0, width: master_side, height: master_side }.cells()
+  claims = @links.map(((from, _)) => from)
+  claims.filter(layer => not @blocks[layer].any(block => block.cells().has_any(master)))
+}
+
 fn World.required_notices(self) -> List<Int> {
   var notices = List<Int>()
   for (from, to) in @links {
@@ -218,11 +226,29 @@ fn World.compare(self, notice: Int, report: NoticeReport) {
   expect reported == List.filled_by(played.size, at => @problems(notice, at))
 }
 
+fn World.refusal(self) -> Text? {
+  campaign = Campaign.parse(@campaign_json())
+  _ = check_campaign(campaign) catch mistake { return mistake.message() }
+  none
+}
+
 test "the library agrees with the model" {
   set_time_limit(120s)
-  var passed = 0, failed = 0
+  var passed = 0, failed = 0, refused = 0
   for seed in 0..1000 {
-    world = random_world(seed)
+    var world = random_world(seed)
+    unseen = world.unseen_claims()
+    if not unseen.is_empty() {
+      refusal = world.refusal()
+      expect unseen.any(
+        layer => refusal == "the claim \"{layer}\" is never in the master's picture"
+      )
+      refused += 1
+
+      // Without those links, the rest of the campaign can still be compared.
+      world.links.retain(((from, _)) => not unseen.has(from))
+    }
+
     report = check_campaign(Campaign.parse(world.campaign_json()))
     required = world.required_notices()
     expect report.versions.size == 1 and report.versions[0].notices.size == required.size
@@ -232,6 +258,6 @@ test "the library agrees with the model" {
     if not report.passes { failed += 1 } else if not required.is_empty() { passed += 1 }
   }
 
-  // The comparison only means something if both verdicts are common.
-  expect passed >= 100 and failed >= 100
+  // The comparison only means something if both verdicts, and refusals, are common.
+  expect passed >= 100 and failed >= 100 and refused >= 100
 }

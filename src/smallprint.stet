@@ -2,12 +2,13 @@
 part proofs/smallprint
 
 import json { Json }
-import ./campaign { Campaign, Channel, Crop, is_valid, leaves_nothing_out }
+import ./campaign { Campaign, Channel, Crop, Master, is_valid, leaves_nothing_out }
 import ./cut { Cut }
+import ./layer { Layer }
 import ./link { are_its_reports, check_links, keeps_its_notices }
 import ./notice { NoticeReport }
 import ./reading { TextSize, allows_for_script, has_unspaced_script, is_long_enough }
-import ./rect { Rect }
+import ./rect { Dot, Rect }
 import ./version { Version }
 
 pub data Report { passes: Bool, versions: List<VersionReport> }
@@ -106,6 +107,15 @@ spec fn suits_its_script(report: NoticeReport, campaign: Campaign, channel: Chan
   }
 }
 
+// Whether the layer ever draws a dot that someone watching the whole master would be shown.
+spec fn is_ever_drawn(layer: Layer, master: Master) -> Bool {
+  any frame in 0..master.frames {
+    layer.pose_at(frame) is some(pose) and any dot: Dot {
+      pose.box.has(dot) and 0 <= dot.x < master.width.units and 0 <= dot.y < master.height.units
+    }
+  }
+}
+
 // Fails with a campaign.Mistake if the campaign's parts don't fit together.
 pub fn check_campaign(campaign: Campaign) -> Report {
   claim succeeds == is_valid(campaign)
@@ -124,6 +134,15 @@ pub fn check_campaign(campaign: Campaign) -> Report {
     every at, version in result.versions {
       every report in version.notices {
         suits_its_script(report, campaign, all_choices(campaign)[at].channel)
+      }
+    }
+  }
+
+  // A claim that's nowhere in the master never gets a report, since its notice would go unchecked.
+  claim if succeeds {
+    every link in campaign.links {
+      every layer in campaign.master.layers {
+        if link.claim_layer == layer.name { is_ever_drawn(layer, campaign.master) }
       }
     }
   }
