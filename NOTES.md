@@ -6,7 +6,6 @@
 - **Does a splice break continuous reading?** We go by what the viewer sees. It doesn't if the notice stays in place, and a jump at a splice is movement.
 - **Do two notices that are on screen together share the viewer's time?** We time each one alone. For a channel that adds them up, put both texts in one layer.
 - **May a translucent layer lie over a notice?** We say no, since several faint layers can hide text together.
-- **Should a claim that's in no version at all be refused?** We accept it, so if its `first` is mistyped as a frame past the master's end, every version passes with no notice required.
 - **Should a box that's too small for its whole text be refused?** We know no font, so we only check that it's as tall as one line. Four words in a box one pixel wide pass.
 - **Is a notice still on the frame when it appears, if it's in mid-slide?** We say yes, so one that never stops is readable for one frame, and passes if that's all it needs. We could judge that frame by the next.
 - **Should the speed limit allow for rounding?** We allow nothing. A notice that glides at just the limit of 3⅓ pixels a frame fails on each third frame, where it moves 3.334. An allowance would also pass one that's slightly too fast.
@@ -19,6 +18,7 @@
 5. A failing version tells me exactly which frames fail, which layer is in the way, and how many more frames I need.
 6. None of my crops, cuts or links goes unchecked, even if I misspell something.
 7. A notice in Han, Hiragana, Katakana, Thai, Lao, Khmer, Myanmar or Tibetan is never timed by its words alone.
+8. A campaign whose linked claim is nowhere in the master never gets a report.
 
 ## Other rules
 - A notice hasn't moved if none of it was in the picture on the cut's previous frame. The frame on which it's seen to slide into place counts as movement.

@@ -59,6 +59,7 @@ A campaign is refused, and gets no report, if it has:
 - Unknown fields, unknown or repeated names, or a crop or cut that no channel runs.
 - A notice whose text is blank or taller than its box.
 - A linked notice with even one visible character in the Han, Hiragana, Katakana, Thai, Lao, Khmer, Myanmar or Tibetan script, and any channel with no `characters_per_minute`, whichever crops and cuts it runs. Text in other scripts can be timed by its words, however long they are.
+- A linked claim that's never in the master's picture. Any part of it on any one frame is enough, however faint, and even if it's covered, but touching the edge from outside isn't. A claim that only your crops or cuts leave out is accepted, and a notice that's never shown gets a failing report.
 
 Layers are upright rectangles, so give a rotated one its bounding box. Color and contrast aren't checked.
 

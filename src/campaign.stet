@@ -45,6 +45,19 @@ pub fn Campaign.parse(source: [u8]) -> Campaign fails json.Error {
   json.decode_strict<Campaign>(source)
 }
 
+fn Master.picture(self) -> Rect { Rect { x: 0, y: 0, width: @width, height: @height } }
+
+// Whether any part of the layer is ever in the master's picture, even if it's faint or covered.
+fn Master.shows(self, layer: Layer) -> Bool {
+  claim result == any frame in 0..@frames { layer.shows_in(@picture(), frame) }
+
+  for frame in layer.first..min(layer.last + 1, @frames) {
+    if layer.shows_in(@picture(), frame) { return true }
+  }
+
+  false
+}
+
 internal fn Crop.picture(self) -> Rect { Rect { x: @x, y: @y, width: @width, height: @height } }
 
 pub fn Channel.runs_crop(self, crop: Crop) -> Bool {
@@ -74,6 +87,7 @@ pub type Mistake =
   | overflowing_notice(Text)
   | own_notice(Text)
   | missing_pace(Text, Text)  // A channel, and the notice that it can't time.
+  | unseen_claim(Text)
 
 pub fn Mistake.message(self) -> Text {
   match self {
@@ -88,6 +102,7 @@ pub fn Mistake.message(self) -> Text {
     :own_notice(name) => "the claim \"{name}\" can't be its own notice"
     :missing_pace(channel, notice) =>
       "the channel \"{channel}\" needs characters_per_minute to time the notice \"{notice}\""
+    :unseen_claim(name) => "the claim \"{name}\" is never in the master's picture"
   }
 }
 
@@ -120,6 +135,7 @@ pub spec fn is_valid(campaign: Campaign) -> Bool {
     and (every channel in campaign.channels { is_valid_channel(campaign, channel) })
     and (every crop in campaign.crops { is_valid_crop(campaign, crop) })
     and (every cut in campaign.cuts { is_valid_cut(campaign, cut) })
+    and (every layer in campaign.master.layers { is_valid_layer(campaign, layer) })
 }
 
 spec fn is_valid_link(campaign: Campaign, link: Link) -> Bool {
@@ -153,6 +169,10 @@ spec fn is_valid_cut(campaign: Campaign, cut: Cut) -> Bool {
     and any channel in campaign.channels { channel.runs_cut(cut) }
 }
 
+spec fn is_valid_layer(campaign: Campaign, layer: Layer) -> Bool {
+  campaign.master.shows(layer) or every link in campaign.links { link.claim_layer != layer.name }
+}
+
 // Fails with the first Mistake that it finds.
 pub fn Campaign.validate(self) fails Mistake {
   claim succeeds == is_valid(self)
@@ -171,6 +191,7 @@ pub fn Campaign.validate(self) fails Mistake {
   for channel in @channels { @validate_channel(channel) }
   for crop in @crops { @validate_crop(crop) }
   for cut in @cuts { @validate_cut(cut) }
+  for layer in @master.layers { @validate_layer(layer) }
 }
 
 fn refuse_duplicates(part: Part, names: [Text]) {
@@ -229,8 +250,10 @@ fn Campaign.validate_channel(self, channel: Channel) {
 fn Campaign.validate_crop(self, crop: Crop) {
   claim succeeds == is_valid_crop(self, crop)
 
-  canvas = Rect { x: 0, y: 0, width: @master.width, height: @master.height }
-  if not canvas.contains(crop.picture()) { fail Mistake.outside_master(:crop, crop.name) }
+  if not @master.picture().contains(crop.picture()) {
+    fail Mistake.outside_master(:crop, crop.name)
+  }
+
   if not @channels.any(channel => channel.runs_crop(crop)) { fail Mistake.unused(:crop, crop.name) }
 }
 
@@ -242,4 +265,12 @@ fn Campaign.validate_cut(self, cut: Cut) {
   }
 
   if not @channels.any(channel => channel.runs_cut(cut)) { fail Mistake.unused(:cut, cut.name) }
+}
+
+// This isn't done for each link, so a claim's frames are searched once however many notices it has.
+fn Campaign.validate_layer(self, layer: Layer) {
+  claim succeeds == is_valid_layer(self, layer)
+
+  is_claim = @links.any(link => link.claim_layer == layer.name)
+  if is_claim and not @master.shows(layer) { fail Mistake.unseen_claim(layer.name) }
 }
