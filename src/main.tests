@@ -164,3 +164,27 @@ test "a notice that's never shown fails, and isn't refused" with scenarios {
     )
   })
 }
+
+test "a line break that's a control character doesn't join two words" with scenarios {
+  with_tool(() => {
+    lines = ["New customers only.", "Minimum term applies.", "See site for details."]
+    var campaign = tv_spot_with(lines.join("\u{3}"))
+    campaign.master.layers[1].last = 89
+    expect run_on(campaign) == spot_fails(
+      "terms (for offer): takes 100 frames, readable for 90 (0-89), needs 10 more",
+      "frames 90-749: not shown",
+    )
+  })
+}
+
+test "invisible characters add no words and no characters" with scenarios {
+  with_tool(() => {
+    var campaign = tv_spot_with("\u{3}Con\u{ad}ditions\u{7f} \u{3}app\u{200b}ly\u{3}")
+    expect run_on(campaign)
+      == spot_passes("terms (for offer): takes 60 frames, readable for 100 (0-99)")
+
+    campaign.channels[0].reading_time.characters_per_minute = 600
+    expect run_on(campaign)
+      == spot_passes("terms (for offer): takes 88 frames, readable for 100 (0-99)")
+  })
+}
