@@ -63,6 +63,11 @@ test "a notice that holds only a zero-width space is blank" {
   expect complaint(c => c.master.layers[2].text = emptied) == `the notice "terms" has no text`
 }
 
+test "a notice that holds only control characters is blank" {
+  emptied = Lettering { content: "\u{3}\u{0} \u{7f}\u{9f}", height: 30 }
+  expect complaint(c => c.master.layers[2].text = emptied) == `the notice "terms" has no text`
+}
+
 test "a notice's letters fit in its box" {
   expect complaint(c => c.master.layers[2].height = 34) is none
   expect complaint(c => c.master.layers[2].height = 33.999)

@@ -68,6 +68,12 @@ test "the unspaced scripts are these eight, apart from Khmer's two invisible vow
   expect codes_where(char => has_unspaced_script("{char}")) == expected.keys().sorted()
 }
 
+test "whitespace and control characters separate words, and nothing else does" {
+  set_time_limit(120s)
+  expect codes_where(char => TextSize.measure("a{char}b").words == 2)
+    == codes_where(char => char.is_space() or Int(char) is 0..=0x1f | 0x7f..=0x9f)
+}
+
 // Tries every character in Unicode.
 fn codes_where(is_wanted: fn(Char) -> Bool) -> List<Int> {
   var codes = List<Int>()
@@ -90,14 +96,18 @@ table Mark | written: Str {
   family   | "\u{1f469}\u{200d}\u{1f467}"
 }
 
-table Gap     | written: Str {
-  space       | " "
-  spaces      | "   "
-  tab         | "\t"
-  line_break  | "\r\n"
-  no_break    | "\u{a0}"
-  thin        | "\u{2009}"
-  ideographic | "\u{3000}"
+table Gap      | written: Str {
+  space        | " "
+  spaces       | "   "
+  tab          | "\t"
+  line_break   | "\r\n"
+  no_break     | "\u{a0}"
+  thin         | "\u{2009}"
+  ideographic  | "\u{3000}"
+  null         | "\u{0}"
+  end_of_text  | "\u{3}"
+  delete       | "\u{7f}"
+  last_control | "\u{9f}"
 }
 
 type Word = List<Mark> where not it.is_empty()
@@ -114,11 +124,8 @@ test "a text measures as the words that it was built from" (words: List<(Gap, Wo
   expect TextSize.measure(text) == TextSize { words: words.size, characters }
 }
 
-// These draw nothing, though they aren't whitespace.
+// These draw nothing, and don't separate words.
 table Hidden         | written: Str {
-  null               | "\u{0}"
-  end_of_text        | "\u{3}"
-  delete             | "\u{7f}"
   soft_hyphen        | "\u{ad}"
   zero_width_space   | "\u{200b}"
   joiner             | "\u{200d}"
