@@ -25,7 +25,7 @@
 - A layer is only named as in the way if it covers some of the notice inside the crop.
 - A layer with no opacity, width or height isn't shown, so it covers nothing and keeps no claim.
 - A notice that's cut off by the crop isn't also reported as being in the margin.
-- Control characters, the braille blank and those that Unicode calls ignorable, such as a zero-width space or a soft hyphen, aren't counted and don't separate words. A notice that has nothing else is blank.
+- Control characters, the braille blank and those that Unicode calls ignorable, such as a zero-width space or a soft hyphen, aren't visible, so they aren't counted. A notice that has nothing else is blank. Of these, only control characters separate words.
 - A notice takes at least one frame to read.
 - A notice that several claims share is timed and reported once.
 - A notice that's readable throughout a cut that's too short gets its extra frames, and no failing range.

@@ -47,8 +47,8 @@ Each of a channel's cuts, in each of its crops, is one version. If any part of a
 
 | `reading_time` | Meaning |
 |-|-|
-| `words_per_minute` | Words are separated by whitespace |
-| `characters_per_minute`? | The slower pace decides, and whitespace isn't counted. It's required for languages such as Japanese, where a sentence would be one word (see below) |
+| `words_per_minute` | Words are separated by whitespace or control characters |
+| `characters_per_minute`? | The slower pace decides, and whitespace and invisible characters aren't counted. It's required for languages such as Japanese, where a sentence would be one word (see below) |
 | `recognition_seconds` (0) | Added to the reading time |
 | `min_seconds` (0) | The least time in all. The total is then rounded up to whole frames |
 

@@ -17,16 +17,20 @@ pub ReadingTime is Json
 
 pub data TextSize { words: Size, characters: Size }
 
-// Words are separated by whitespace. Only characters that a person sees are counted, and only words
-// that have one.
+// Only characters that a person sees are counted, and only words that have one.
 pub fn TextSize.measure(text: Str) -> TextSize {
-  // Every word counts, however long the notice is. Where the library splits them, and which
-  // characters are visible, is only tested.
-  claim result.words == unicode.words(text).count(word => visible_length(word) > 0)
-  claim result.characters == unicode.words(text).sum(word => visible_length(word))
+  // Every word counts, however long the notice is. Where they're split, and which characters are
+  // visible, is only tested.
+  claim result.words == split_words(text).count(word => visible_length(word) > 0)
+  claim result.characters == split_words(text).sum(word => visible_length(word))
 
-  lengths = unicode.words(text).map(word => visible_length(word))
+  lengths = split_words(text).map(word => visible_length(word))
   TextSize { words: lengths.count(length => length > 0), characters: lengths.sum() }
+}
+
+// Some editors write a line break as a control character, such as U+0003. A word may be empty.
+fn split_words(text: Str) -> List<Str> {
+  unicode.split_where(text, char => char.is_space() or unicode.category(char) is :control)
 }
 
 fn visible_length(word: Str) -> Int {
