@@ -48,7 +48,7 @@ fn is_visible(char: Char) -> Bool {
 // Whether any visible character is in a script that puts no spaces between its words. A count of
 // words says little about such a text, since a whole sentence would be one.
 pub fn has_unspaced_script(text: Str) -> Bool {
-  text.char_list().any(char => is_unspaced(unicode.script(char)) and is_visible(char))
+  text.chars.any(char => is_unspaced(unicode.script(char)) and is_visible(char))
 }
 
 fn is_unspaced(script: unicode.Script) -> Bool {
