@@ -61,7 +61,7 @@ A campaign is refused, and gets no report, if it has:
 - A linked notice with even one visible character in the Han, Hiragana, Katakana, Thai, Lao, Khmer, Myanmar or Tibetan script, and any channel with no `characters_per_minute`, whichever crops and cuts it runs. Text in other scripts can be timed by its words, however long they are.
 - A linked claim that's never in the master's picture. Any part of it on any one frame is enough, however faint, and even if it's covered, but touching the edge from outside isn't. A claim that only your crops or cuts leave out is accepted, and a notice that's never shown gets a failing report.
 
-Layers are upright rectangles, so give a rotated one its bounding box. Color and contrast aren't checked.
+Layers are upright rectangles, so give a rotated one its bounding box. Color and contrast aren't checked. Nothing checks whether the whole text fits its box, only that the box is as tall as one line.
 
 ## The library
 
@@ -87,13 +87,13 @@ A `Campaign` is plain data, so you can also build one in code. The library reads
 
 These are proved of `check_campaign`, for every call that ends in a report or a refusal:
 
-- **Refusals.** A campaign is refused exactly when its parts don't fit together. In one that's accepted, names are unique, every link names real layers, and every crop and cut is inside the master and in some version.
+- **Refusals.** A campaign is refused exactly when its parts don't fit together. In one that's accepted, names are unique, every link names real layers, every linked claim is in the master's picture on some frame, and every crop and cut is inside the master and in some version.
 - **Versions.** The report has each version once, in order, under its own names. Each is checked with the master's layers and frame rate, its own crop, its channel's rules, and every frame of every segment of its cut.
 - **Notices.** A version reports each notice that it requires once, from back to front, with just the kept claims that call for it.
 - **Keyframes.** On each frame, a layer's values come from the keyframes on either side, at the easing's share of the way. They hold at the ends, and never overshoot. Its opacity and its four edges are the nearest thousandths to those that the values give.
 - **Geometry.** Two boxes overlap exactly when they share some area. A notice is inside the crop, or clear of the margins, exactly when all of it is. It's large enough exactly when its letters reach the limit as scaled in each direction, and still enough exactly when all four corners keep to the speed limit.
 - **Frames.** A frame counts as readable exactly when the conditions on size, movement, opacity, cropping, margins and overlap all hold at once.
-- **Reading time.** It's the fewest whole frames that give the time the channel asks for, for the words and characters that are counted. Each word that the text is split into is counted, unless no visible character is found in it.
+- **Reading time.** It's the fewest whole frames that give the time the channel asks for, for the words and characters that are counted. Each word that the text is split into is counted, unless no visible character is found in it. A notice in which one of the eight scripts above is found is never timed by its words alone.
 - **Verdicts.** A notice passes exactly when one unbroken stretch of readable frames lasts that long, a version when all of its required notices pass, and a campaign when all of its versions do. However lax the channel, no version passes with a claim whose notice is never in the picture.
 - **Failures.** The stretch that's reported is the earliest of the longest. A failing notice's extra frames would make its longest stretch enough, and one fewer wouldn't. Its ranges give every fault and obstructing layer of every frame, and nothing else. Each range is whole, is listed once and in order, and has the master's frames that it plays. No layer outside the picture is named as in the way, and no notice is called moving on the frame when it enters the picture.
 
@@ -101,7 +101,7 @@ The proofs start at a `Campaign` and stop at a `Report`. These are only tested:
 
 - Reading the JSON, with its defaults and its refusal of unknown or repeated fields.
 - Which mistake a refusal names, and its wording.
-- Splitting text into words and characters, which Stet's `unicode` library does, and counting a word's visible characters.
+- Splitting text into words and characters, counting a word's visible characters, and finding the eight scripts. Every character in Unicode is tried for its script, and for whether it separates words.
 - The shapes of the easing curves, apart from `hold`.
 - The plain and JSON reports, and the exit codes.
 - That memory doesn't grow with layers times frames, as the time does.
