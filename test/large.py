@@ -47,5 +47,18 @@ def check(frames, props, crops=1, cuts=1, channels=1):
     print(f"{len(versions)} versions, {frames} frames, {props} props: {seconds:.1f} s")
 
 
+def run_late_claim(final_x):
+    """The claim slides in from the right, and is nearest on the longest master's last frame."""
+    late = campaign(frames=1_000_000, props=1, crops=1, cuts=1, channels=1)
+    late["master"]["layers"][-1]["keyframes"] = {
+        "x": [{"frame": 0, "value": 9000}, {"frame": 999_999, "value": final_x}]}
+    run = subprocess.run([os.environ["PROGRAM"]], input=json.dumps(late), text=True,
+                         capture_output=True)
+    return run.returncode, run.stderr
+
+
 check(frames=1_000_000, props=20)
 check(frames=3000, props=200, crops=5, cuts=5, channels=4)
+assert run_late_claim(1919.999) == (0, "")
+assert run_late_claim(1920) == (
+    2, 'smallprint: the claim "prop 0" is never in the master\'s picture\n')
