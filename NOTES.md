@@ -12,6 +12,8 @@ None.
 6. None of my crops, cuts or links goes unchecked, even if I misspell something.
 7. A notice in Han, Hiragana, Katakana, Thai, Lao, Khmer, Myanmar or Tibetan is never timed by its words alone.
 8. A campaign whose linked claim is nowhere in the master never gets a report.
+9. Each version gets the verdict, frames and obstructing layers that it would get from a master written that way by hand. A layout never affects a version that doesn't use it.
+10. If layouts leave a linked claim nowhere in the master's picture, and I haven't marked it hidden, I never get a report.
 
 ## Other rules
 - A notice may be read anywhere in the version. It needn't be on screen at the same time as its claim.
@@ -36,4 +38,11 @@ None.
 - A layer's frames and keyframes may run past the end of the master.
 - Versions are listed by channel, then crop, then cut, in the order of the campaign's own lists. Notices are listed from back to front, and failing ranges by their first frame.
 - A campaign with no links passes, and each version says that no notice is required.
+- A layout may have no changes, and a change, its `text` or its `keyframes` may give nothing. The version still lists that layout.
+- A `null` in a change is refused, since it could mean either "keep" or "drop".
+- Only a change can say `hidden`. A layer of the master can't.
+- A hidden layer still takes changes, and they show once a later layout says `"hidden": false`.
+- A change that gives a notice a plain `width` or `height` must itself give the letters' `height`, even if the size is the same as before or another layout gives it.
+- A layer may end before it begins, or a notice be blank, partway through a version's layouts. Only what they leave at the end is checked.
+- A claim may be hidden in every version, and then none of them requires its notice.
 - Control characters in a name are replaced in the plain report.
