@@ -3,9 +3,11 @@
 pub module
 
 import ./src/campaign
+import ./src/change
 import ./src/cut
 import ./src/failure
 import ./src/layer
+import ./src/layout
 import ./src/limits
 import ./src/link
 import ./src/notice
@@ -32,6 +34,10 @@ pub type Channel = campaign.Channel
 pub type Limits = limits.Limits
 pub type Margins = limits.Margins
 pub type ReadingTime = reading.ReadingTime
+pub type Layout = layout.Layout
+pub type Change = change.Change
+pub type TextChange = change.TextChange
+pub type KeyframesChange = change.KeyframesChange
 
 // The ranges and rules that those fields keep to.
 pub type Thousandths = units.Thousandths

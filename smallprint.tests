@@ -19,4 +19,15 @@ test "a campaign can be built, and its report read, by the public names alone" {
   expect check_campaign(built).versions[0].notices[0].failures
     == [Failure { fault: :absent, frames: opening, master_frames: [opening] }]
   expect check_campaign(Campaign { ..built, cuts: [] }) fails Mistake.none_given(:cut)
+
+  sooner = Change {
+    name: "terms",
+    first: 0,
+    text: TextChange { height: 6 },
+    keyframes: KeyframesChange { y: List<Keyframe>() },
+  }
+
+  mended =
+    check_campaign(Campaign { ..built, layouts: [Layout { name: "early", layers: [sooner] }] })
+  expect mended.passes and mended.versions[0].layouts == ["early"]
 }

@@ -2,6 +2,7 @@
 import json { Json }
 import ./cut { Cut }
 import ./layer { Layer }
+import ./layout { Layout, VersionName }
 import ./limits { Limits }
 import ./link { Link }
 import ./reading { ReadingTime, TextSize, has_unspaced_script }
@@ -14,6 +15,7 @@ pub data Campaign {
   crops: List<Crop>,
   cuts: List<Cut>,
   channels: List<Channel>,
+  layouts: List<Layout> = [],
 }
 
 // The advertisement that every version is made from.
@@ -71,6 +73,11 @@ pub fn Channel.runs_cut(self, cut: Cut) -> Bool {
   claim result != (@cuts is some(names) and every name in names { name != cut.name })
 
   @cuts?.has(cut.name) else true
+}
+
+// The layouts that a version uses, in the order in which they're applied.
+internal fn Campaign.layouts_for(self, version: VersionName) -> List<Layout> {
+  @layouts.filter(layout => layout.includes(version))
 }
 
 pub type Part = layer | crop | cut | channel

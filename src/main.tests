@@ -2,11 +2,12 @@
 import server/scenarios { CommandResult, run_command, start_command }
 import ./campaign { Channel }
 import ./layer { Layer, Lettering }
-import ./samples { broadband_json, tv_spot, tv_spot_with }
+import ./samples { broadband_json, layouts_json, tv_spot, tv_spot_with }
 import ./span { Span }
 import ./units { max_frames }
 
 const broadband_report: [u8] = embed "../examples/broadband.txt"
+const layouts_report: [u8] = embed "../examples/layouts.txt"
 
 fn with_tool(scene: fn()) {
   scenarios.run(main, autostart: false, files: [("ad.json", broadband_json.utf8_lossy())], scene)
@@ -41,13 +42,24 @@ test "the report as JSON" with scenarios {
     outcome = run_command("--json ad.json")
     expect outcome.exit_code == 1
     expect json.parse(outcome.stdout).at("versions").item(1).json()
-      == `{"channel":"tv","crop":"wide","cut":"6s","passes":false,"notices":[`
+      == `{"channel":"tv","crop":"wide","cut":"6s","layouts":[],"passes":false,"notices":[`
         + `{"notice":"terms","claims":["offer"],"required_frames":88,`
         + `"longest_readable":{"first":50,"last":94},"extra_frames":43,"failures":[`
         + `{"fault":{"kind":"absent"},`
         + `"frames":{"first":0,"last":49},"master_frames":[{"first":25,"last":74}]},`
         + `{"fault":{"kind":"covered","layer":"router"},`
         + `"frames":{"first":95,"last":149},"master_frames":[{"first":210,"last":264}]}]}]}`
+  })
+}
+
+test "each version names the layouts that it used" with scenarios {
+  with_tool(() => {
+    expect run_command("", input: layouts_json.utf8_lossy())
+      == CommandResult { exit_code: 0, stdout: layouts_report.utf8_lossy() }
+
+    report = json.parse(run_command("--json", input: layouts_json.utf8_lossy()).stdout)
+    expect List.filled_by(4, at => report.at("versions").item(at).at("layouts").json())
+      == [`[]`, `["early"]`, `["narrow"]`, `["narrow","early"]`]
   })
 }
 

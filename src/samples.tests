@@ -1,7 +1,10 @@
 // Small layers, versions and a campaign that several modules' tests start from.
+import json
 import ./campaign { Campaign }
+import ./change { Change }
 import ./cut { Timeline }
 import ./layer { Layer, Lettering }
+import ./layout { Layout }
 import ./limits { Limits, Margins }
 import ./reading { ReadingTime }
 import ./rect { Rect }
@@ -36,6 +39,17 @@ pub fn version_of(layers: [Layer], timeline: Timeline) -> Version {
 pub const broadband_json: [u8] = embed "../examples/broadband.json"
 
 pub fn broadband() -> Campaign { Campaign.parse(broadband_json) }
+
+// Its versions are tv's 15s and 6s, which are wide, and then social's, which are tall.
+pub const layouts_json: [u8] = embed "../examples/layouts.json"
+
+// That example with a third layout, "extra", which makes these changes for social.
+pub fn with_extra(changes: Str) -> Campaign {
+  var campaign = Campaign.parse(layouts_json)
+  layers = json.decode_strict<List<Change>>("[{changes}]")
+  campaign.layouts.push(Layout { name: "extra", channels: ["social"], layers })
+  campaign
+}
 
 // One version, which passes with no frame to spare. Its layers are the offer and then its terms.
 pub fn tv_spot() -> Campaign {

@@ -5,6 +5,7 @@ import json { Json }
 import ./campaign { Campaign, Channel, Crop, Master, is_valid, leaves_nothing_out }
 import ./cut { Cut }
 import ./layer { Layer }
+import ./layout { VersionName, lay_out }
 import ./link { are_its_reports, check_links, keeps_its_notices }
 import ./notice { NoticeReport }
 import ./reading { TextSize, allows_for_script, has_unspaced_script, is_long_enough }
@@ -17,6 +18,7 @@ pub data VersionReport {
   channel: Text,
   crop: Text,
   cut: Text,
+  layouts: List<Text>,  // Those that this version uses, in order.
   passes: Bool,
   notices: List<NoticeReport>,  // Just the notices that this version requires.
 }
@@ -181,11 +183,17 @@ fn check_crop(campaign: Campaign, channel: Channel, crop: Crop) -> List<VersionR
   cuts.map(cut => check_version(campaign, channel, crop, cut))
 }
 
-fn make_version(campaign: Campaign, channel: Channel, crop: Crop, cut: Cut) -> Version {
+fn make_version(
+  campaign: Campaign,
+  layers: [Layer],
+  channel: Channel,
+  crop: Crop,
+  cut: Cut,
+) -> Version {
   claim identical(result, version_for(campaign, channel, crop, cut))
 
   Version {
-    layers: campaign.master.layers,
+    layers,
     frame_rate: campaign.master.frame_rate,
     picture: crop.picture(),
     timeline: cut.timeline(),
@@ -199,7 +207,17 @@ fn check_version(campaign: Campaign, channel: Channel, crop: Crop, cut: Cut) -> 
   claim result.passes
     == keeps_its_notices(version_for(campaign, channel, crop, cut), campaign.links)
 
-  notices = check_links(make_version(campaign, channel, crop, cut), campaign.links)
+  used = campaign.layouts_for(VersionName { channel: channel.name, crop: crop.name, cut: cut.name })
+
+  // A version that has no layout reads the master's own layers, which saves copying them.
+  layers: [Layer] = if used.is_empty() {
+    campaign.master.layers
+  } else {
+    lay_out(campaign.master.layers, used)
+  }
+
+  notices = check_links(make_version(campaign, layers, channel, crop, cut), campaign.links)
+  layouts = used.map(layout => layout.name)
   passes = notices.all(notice => notice.passes())
-  VersionReport { channel: channel.name, crop: crop.name, cut: cut.name, passes, notices }
+  VersionReport { channel: channel.name, crop: crop.name, cut: cut.name, layouts, passes, notices }
 }

@@ -10,7 +10,8 @@ pub fn summarize(report: Report) -> Text {
   var lines = List<Text>()
   for version in report.versions {
     verdict = if version.passes { "PASS" } else { "FAIL" }
-    lines.push("{verdict} {version.channel} / {version.crop} / {version.cut}")
+    layouts = if version.layouts.is_empty() { "" } else { " (with {version.layouts.join(", ")})" }
+    lines.push("{verdict} {version.channel} / {version.crop} / {version.cut}{layouts}")
     if version.notices.is_empty() { lines.push("  no notice is required") }
     for notice in version.notices {
       lines.push("  {describe_notice(notice)}")

@@ -60,8 +60,8 @@ def check_json():
     notices = [{"notice": notice, "claims": CLAIMS, "required_frames": 600,
                 "longest_readable": None, "extra_frames": 600, "failures": failures}
                for notice in NOTICES]
-    versions = [{"channel": channel, "crop": "strip", "cut": "montage", "passes": False,
-                 "notices": notices} for channel in CHANNELS]
+    versions = [{"channel": channel, "crop": "strip", "cut": "montage", "layouts": [],
+                 "passes": False, "notices": notices} for channel in CHANNELS]
     assert json.loads(report("--json")) == {"passes": False, "versions": versions}
 
 

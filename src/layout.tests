@@ -1,0 +1,101 @@
+import ./campaign { Campaign }
+import ./samples { layouts_json, with_extra }
+import ./smallprint { Report, check_campaign }
+import ./summary { summarize }
+
+fn example() -> Campaign { Campaign.parse(layouts_json) }
+
+// Returns the report's lines for one of social's cuts, once it's seen that tv's haven't changed.
+fn social(campaign: Campaign, cut: Str) -> List<Text> {
+  report = check_campaign(campaign)
+  expect report.versions[..2] == check_campaign(example()).versions[..2]
+  versions = report.versions[2..].filter(version => version.cut == cut)
+  printed = summarize(Report { ..report, versions })
+  printed.lines()[..printed.lines().size - 1].map(line => "{line.trim()}")
+}
+
+fn readable_for(frames: Str) -> Text {
+  "terms (for offer): takes 100 frames, readable for {frames}"
+}
+
+const never_readable = "terms (for offer): takes 100 frames, never readable, needs 100 more"
+
+test "without its layouts, only the example's first version passes" {
+  report = check_campaign(Campaign { ..example(), layouts: [] })
+  expect report.versions.map(version => version.passes) == [true, false, false, false]
+  expect report.versions.all(version => version.layouts.is_empty())
+}
+
+test "a notice that's moved can be covered, but not by a hidden layer" {
+  moved = `{"name": "terms", "y": 700}`
+  expect social(with_extra(moved), "15s") == [
+    "FAIL social / tall / 15s (with narrow, extra)",
+    readable_for("80 (100-179), needs 20 more"),
+    "frames 0-99: not shown",
+    "frames 180-249: covered by router",
+    "frames 250-374: not shown",
+  ]
+  expect social(with_extra(moved + `, {"name": "router", "hidden": true}`), "15s")
+    == ["PASS social / tall / 15s (with narrow, extra)", readable_for("150 (100-249)")]
+}
+
+test "the later layout wins" {
+  var campaign = with_extra(`{"name": "terms", "x": 600}`)
+  expect social(campaign, "15s").has("frames 100-249: cut off by the crop")
+  expect social(campaign, "6s").has("frames 0-149: cut off by the crop")
+
+  campaign.layouts.insert(0, campaign.layouts.remove(2))
+  expect social(campaign, "15s")[0] == "PASS social / tall / 15s (with extra, narrow)"
+  expect social(campaign, "6s")[0] == "PASS social / tall / 6s (with extra, narrow, early)"
+}
+
+fn with_keyframes(tracks: Str) -> Campaign {
+  with_extra(`{"name": "terms", "keyframes": ` + tracks + "}")
+}
+
+test "keyframes scale the letters from the size that the layouts leave" {
+  expect social(with_keyframes(`{"width": [{"frame": 0, "value": 504}]}`), "15s")[1..]
+    == [readable_for("139 (111-249)")]
+  expect social(with_keyframes(`{"width": [{"frame": 0, "value": 503}]}`), "15s")[1..] == [
+    never_readable,
+    "frames 0-99: not shown",
+    "frames 100-249: too small",
+    "frames 101-110: moving too fast",
+    "frames 250-374: not shown",
+  ]
+}
+
+test "an empty list of keyframes stops a slide" {
+  expect social(with_keyframes(`{"y": []}`), "15s")[1..] == [readable_for("150 (100-249)")]
+}
+
+const hidden_terms = `{"name": "terms", "hidden": true}`
+
+test "a hidden notice fails as not shown, unless its claim is hidden too" {
+  expect social(with_extra(hidden_terms), "15s")[1..] == [never_readable, "frames 0-374: not shown"]
+
+  both = with_extra(hidden_terms + `, {"name": "offer", "hidden": true}`)
+  expect check_campaign(both).passes
+  expect social(both, each("15s", "6s"))[1..] == ["no notice is required"]
+}
+
+test "a later layout can show a hidden layer again" {
+  var campaign = with_extra(hidden_terms)
+  shown = Change { name: "terms", hidden: false }
+  campaign.layouts.push(Layout { name: "again", channels: ["social"], layers: [shown] })
+  cut = each("15s", "6s")
+  expect social(campaign, cut)[1..] == social(example(), cut)[1..]
+}
+
+test "a claim may be moved out of the crop" {
+  campaign = with_extra(`{"name": "offer", "x": 100}`)
+  expect check_campaign(campaign).passes
+  expect social(campaign, each("15s", "6s"))[1..] == ["no notice is required"]
+}
+
+test "reading time follows the version's own text" {
+  var campaign = with_extra(`{"name": "terms", "text": {"content": "新規のお客様に限ります。"}}`)
+  campaign.channels[1].reading_time.characters_per_minute = 240
+  expect check_campaign(campaign).passes
+  expect social(campaign, each("15s", "6s"))[1].contains("takes 125 frames")
+}
