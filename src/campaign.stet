@@ -1,8 +1,11 @@
 // All that a designer supplies: a master, and the shapes, lengths and channels that it's made for.
+part campaign_layouts
+
 import json { Json }
+import ./change { Change }
 import ./cut { Cut }
 import ./layer { Layer }
-import ./layout { Layout, VersionName }
+import ./layout { Layout, VersionName, is_listed }
 import ./limits { Limits }
 import ./link { Link }
 import ./reading { ReadingTime, TextSize, has_unspaced_script }
@@ -75,12 +78,16 @@ pub fn Channel.runs_cut(self, cut: Cut) -> Bool {
   @cuts?.has(cut.name) else true
 }
 
+internal fn name_version(channel: Channel, crop: Crop, cut: Cut) -> VersionName {
+  VersionName { channel: channel.name, crop: crop.name, cut: cut.name }
+}
+
 // The layouts that a version uses, in the order in which they're applied.
 internal fn Campaign.layouts_for(self, version: VersionName) -> List<Layout> {
   @layouts.filter(layout => layout.includes(version))
 }
 
-pub type Part = layer | crop | cut | channel
+pub type Part = layer | crop | cut | channel | layout
 
 // A way in which a campaign's parts don't fit together. Each Text is a part's name.
 pub type Mistake =
@@ -95,6 +102,10 @@ pub type Mistake =
   | own_notice(Text)
   | missing_pace(Text, Text)  // A channel, and the notice that it can't time.
   | unseen_claim(Text)
+  | unused_layout(Text)
+  | changed_twice(Text, Text)  // A layout, and the layer that it changes. So are the next two.
+  | no_text_to_change(Text, Text)
+  | resized_notice(Text, Text)
 
 pub fn Mistake.message(self) -> Text {
   match self {
@@ -110,6 +121,12 @@ pub fn Mistake.message(self) -> Text {
     :missing_pace(channel, notice) =>
       "the channel \"{channel}\" needs characters_per_minute to time the notice \"{notice}\""
     :unseen_claim(name) => "the claim \"{name}\" is never in the master's picture"
+    :unused_layout(name) => "no version uses the layout \"{name}\""
+    :changed_twice(layout, layer) => "the layout \"{layout}\" changes the layer \"{layer}\" twice"
+    :no_text_to_change(layout, layer) =>
+      "the layout \"{layout}\" changes the text of the layer \"{layer}\", which has none"
+    :resized_notice(layout, notice) =>
+      "the layout \"{layout}\" resizes the notice \"{notice}\" without giving its letters' height"
   }
 }
 
@@ -138,11 +155,13 @@ pub spec fn is_valid(campaign: Campaign) -> Bool {
     and campaign.crops.all_distinct(crop => crop.name)
     and campaign.cuts.all_distinct(cut => cut.name)
     and campaign.channels.all_distinct(channel => channel.name)
+    and campaign.layouts.all_distinct(layout => layout.name)
     and (every link in campaign.links { is_valid_link(campaign, link) })
     and (every channel in campaign.channels { is_valid_channel(campaign, channel) })
     and (every crop in campaign.crops { is_valid_crop(campaign, crop) })
     and (every cut in campaign.cuts { is_valid_cut(campaign, cut) })
     and (every layer in campaign.master.layers { is_valid_layer(campaign, layer) })
+    and (every layout in campaign.layouts { is_valid_layout(campaign, layout) })
 }
 
 spec fn is_valid_link(campaign: Campaign, link: Link) -> Bool {
@@ -193,24 +212,34 @@ pub fn Campaign.validate(self) fails Mistake {
   refuse_duplicates(:crop, @crops.map(crop => crop.name))
   refuse_duplicates(:cut, @cuts.map(cut => cut.name))
   refuse_duplicates(:channel, @channels.map(channel => channel.name))
+  refuse_duplicates(:layout, @layouts.map(layout => layout.name))
 
   for link in @links { @validate_link(link) }
   for channel in @channels { @validate_channel(channel) }
   for crop in @crops { @validate_crop(crop) }
   for cut in @cuts { @validate_cut(cut) }
   for layer in @master.layers { @validate_layer(layer) }
+  for layout in @layouts { @validate_layout(layout) }
 }
 
 fn refuse_duplicates(part: Part, names: [Text]) {
   claim succeeds == names.all_distinct(name => name)
 
+  if first_repeat(names) is some(name) { fail Mistake.duplicate(part, name) }
+}
+
+fn first_repeat(names: [Text]) -> Text? {
+  claim (result is none) == names.all_distinct(name => name)
+
   var seen = Set<Text>()
   for at, name in names {
     invariant every other: Text { seen.has(other) == names[..at].has(other) }
 
-    if seen.has(name) { fail Mistake.duplicate(part, name) }
+    if seen.has(name) { return name }
     seen.add(name)
   }
+
+  none
 }
 
 fn Campaign.validate_link(self, link: Link) {

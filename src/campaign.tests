@@ -1,6 +1,6 @@
 import ./layer { Keyframes, Lettering }
 import ./limits { Margins }
-import ./samples { broadband, broadband_json, tv_spot }
+import ./samples { broadband, broadband_json, layouts_json, tv_spot }
 import ./span { Span }
 import ./track { Keyframe }
 
@@ -194,15 +194,20 @@ fn parse_edited(from: Str, to: Str) -> Campaign {
 }
 
 test "any one misspelled field is refused" {
+  (source, least) = each((broadband_json, 100), (layouts_json, 80))
   var tried = 0
-  for at in 0..broadband_json.size {
-    if not broadband_json[at..].starts_with(`":`) { continue }
-    misspelled = concat([broadband_json[..at], "z", broadband_json[at..]])
+  for at in 0..source.size {
+    if not source[at..].starts_with(`":`) { continue }
+    misspelled = concat([source[..at], "z", source[at..]])
     expect Campaign.parse(misspelled) fails json.Error { .. }
     tried += 1
   }
 
-  expect tried > 100
+  expect tried > least
+}
+
+test "only a layout can hide a layer" {
+  expect parse_edited(`"first": 200`, `"hidden": true`) fails json.Error { .. }
 }
 
 test "a second list of links can't replace the first" {

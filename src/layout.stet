@@ -18,10 +18,12 @@ pub Layout is Json
 pub data VersionName { channel: Text, crop: Text, cut: Text }
 
 internal fn Layout.includes(self, version: VersionName) -> Bool {
-  (@channels?.has(version.channel) else true)
-    and (@crops?.has(version.crop) else true)
-    and (@cuts?.has(version.cut) else true)
+  is_listed(@channels, version.channel)
+    and is_listed(@crops, version.crop)
+    and is_listed(@cuts, version.cut)
 }
+
+pub fn is_listed(names: List<Text>?, name: Str) -> Bool { names?.has(name) else true }
 
 // The layouts' changes in order, under the name of the layer that each is for.
 pub fn changes_by_layer(layouts: [Layout]) -> Map<Text, List<Change>> {

@@ -99,3 +99,38 @@ test "reading time follows the version's own text" {
   expect check_campaign(campaign).passes
   expect social(campaign, each("15s", "6s"))[1].contains("takes 125 frames")
 }
+
+fn complaint(campaign: Campaign) -> Text? {
+  _ = check_campaign(campaign) catch mistake { return mistake.message() }
+  none
+}
+
+fn complaint_of(layer: Str, fields: Str) -> Text? {
+  complaint(with_extra("\{\"name\": \"{layer}\", {fields}}"))
+}
+
+test "a change that resizes a linked notice has to give its letters' height itself" {
+  fields = each(`"width": 560`, `"height": 150`, `"height": 90, "text": {"content": "Terms"}`)
+  expect complaint_of("terms", fields)
+    == `the layout "extra" resizes the notice "terms" without giving its letters' height`
+}
+
+test "other layers may be resized without it, even if they have text" {
+  var campaign = with_extra(`{"name": "offer", "width": 400}, {"name": "router", "height": 9}`)
+  campaign.master.layers[0].text = campaign.master.layers[1].text
+  expect complaint(campaign) is none
+}
+
+test "one channel has to run a layout's crop and cut together" {
+  var campaign = example()
+  campaign.channels[1].cuts = ["15s"]
+  campaign.layouts[1].crops = ["tall"]
+  expect complaint(campaign) == `no version uses the layout "early"`
+}
+
+test "a layout can't excuse a mistake in the master" {
+  var campaign = with_extra(`{"name": "offer", "opacity": 100}`)
+  campaign.layouts[2].channels = none
+  campaign.master.layers[0].opacity = 0
+  expect complaint(campaign) == `the claim "offer" is never in the master's picture`
+}

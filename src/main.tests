@@ -2,7 +2,8 @@
 import server/scenarios { CommandResult, run_command, start_command }
 import ./campaign { Channel }
 import ./layer { Layer, Lettering }
-import ./samples { broadband_json, layouts_json, tv_spot, tv_spot_with }
+import ./layout { Layout }
+import ./samples { broadband_json, layouts_json, tv_spot, tv_spot_with, with_extra }
 import ./span { Span }
 import ./units { max_frames }
 
@@ -199,4 +200,38 @@ test "invisible characters add no words and no characters" with scenarios {
     expect run_on(campaign)
       == spot_passes("terms (for offer): takes 88 frames, readable for 100 (0-99)")
   })
+}
+
+test "a change that doesn't fit its layer is refused" with scenarios {
+  (changes, message) = each(
+    (`{"name": "term", "y": 700}`, `there's no layer named "term"`),
+    (
+      `{"name": "terms", "y": 700}, {"name": "offer"}, {"name": "terms", "x": 690}`,
+      `the layout "extra" changes the layer "terms" twice`,
+    ),
+    (
+      `{"name": "router", "text": {"height": 30}}`,
+      `the layout "extra" changes the text of the layer "router", which has none`,
+    ),
+    (
+      `{"name": "terms", "width": 280}`,
+      `the layout "extra" resizes the notice "terms" without giving its letters' height`,
+    ),
+  )
+  with_tool(() => { expect run_on(with_extra(changes)) == refusal(message) })
+}
+
+test "a layout that's misnamed or unused is refused" with scenarios {
+  var campaign = with_extra(`{"name": "terms", "y": 700}`)
+  extra = campaign.layouts[2]
+  (layout, message) = each(
+    (Layout { ..extra, name: "early" }, `two layouts are named "early"`),
+    (Layout { ..extra, channels: ["socal"] }, `there's no channel named "socal"`),
+    (Layout { ..extra, crops: ["tal"] }, `there's no crop named "tal"`),
+    (Layout { ..extra, cuts: ["6s", "15"] }, `there's no cut named "15"`),
+    (Layout { ..extra, crops: ["wide"] }, `no version uses the layout "extra"`),
+    (Layout { ..extra, cuts: List<Text>() }, `no version uses the layout "extra"`),
+  )
+  campaign.layouts[2] = layout
+  with_tool(() => { expect run_on(campaign) == refusal(message) })
 }

@@ -2,10 +2,10 @@
 part proofs/smallprint
 
 import json { Json }
-import ./campaign { Campaign, Channel, Crop, Master, is_valid, leaves_nothing_out }
+import ./campaign { Campaign, Channel, Crop, Master, is_valid, leaves_nothing_out, name_version }
 import ./cut { Cut }
 import ./layer { Layer }
-import ./layout { VersionName, lay_out }
+import ./layout { lay_out }
 import ./link { are_its_reports, check_links, keeps_its_notices }
 import ./notice { NoticeReport }
 import ./reading { TextSize, allows_for_script, has_unspaced_script, is_long_enough }
@@ -207,7 +207,7 @@ fn check_version(campaign: Campaign, channel: Channel, crop: Crop, cut: Cut) -> 
   claim result.passes
     == keeps_its_notices(version_for(campaign, channel, crop, cut), campaign.links)
 
-  used = campaign.layouts_for(VersionName { channel: channel.name, crop: crop.name, cut: cut.name })
+  used = campaign.layouts_for(name_version(channel, crop, cut))
 
   // A version that has no layout reads the master's own layers, which saves copying them.
   layers: [Layer] = if used.is_empty() {

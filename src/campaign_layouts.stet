@@ -1,0 +1,82 @@
+// Whether a campaign's layouts fit its master and its versions.
+part of campaign
+
+spec fn is_valid_layout(campaign: Campaign, layout: Layout) -> Bool {
+  (every name in layout.channels else [] { campaign.channels.any(channel => channel.name == name) })
+    and (every name in layout.crops else [] { campaign.crops.any(crop => crop.name == name) })
+    and (every name in layout.cuts else [] { campaign.cuts.any(cut => cut.name == name) })
+    and is_used(campaign, layout)
+    and layout.layers.all_distinct(change => change.name)
+    and every change in layout.layers { is_valid_change(campaign, change) }
+}
+
+spec fn is_used(campaign: Campaign, layout: Layout) -> Bool {
+  any channel in campaign.channels {
+    any crop in campaign.crops {
+      any cut in campaign.cuts {
+        channel.runs_crop(crop)
+          and channel.runs_cut(cut)
+          and layout.includes(name_version(channel, crop, cut))
+      }
+    }
+  }
+}
+
+spec fn is_valid_change(campaign: Campaign, change: Change) -> Bool {
+  layer = campaign.master.layers.first_where(layer => layer.name == change.name) else return false
+  if change.text is not none and layer.text is none { return false }
+  if change.width is none and change.height is none { return true }
+  (change.text is some(text) and text.height is not none)
+    or every link in campaign.links { link.notice != change.name }
+}
+
+fn Campaign.validate_layout(self, layout: Layout) {
+  claim succeeds == is_valid_layout(self, layout)
+
+  for name in layout.channels else [] {
+    if not @channels.any(channel => channel.name == name) { fail Mistake.unknown(:channel, name) }
+  }
+
+  for name in layout.crops else [] {
+    if not @crops.any(crop => crop.name == name) { fail Mistake.unknown(:crop, name) }
+  }
+
+  for name in layout.cuts else [] {
+    if not @cuts.any(cut => cut.name == name) { fail Mistake.unknown(:cut, name) }
+  }
+
+  if not @channels.any(channel => @uses_on(channel, layout)) {
+    fail Mistake.unused_layout(layout.name)
+  }
+
+  if first_repeat(layout.layers.map(change => change.name)) is some(name) {
+    fail Mistake.changed_twice(layout.name, name)
+  }
+
+  for change in layout.layers { @validate_change(layout.name, change) }
+}
+
+// Whether any of this channel's versions uses the layout.
+fn Campaign.uses_on(self, channel: Channel, layout: Layout) -> Bool {
+  is_listed(layout.channels, channel.name)
+    and @crops.any(crop => channel.runs_crop(crop) and is_listed(layout.crops, crop.name))
+    and @cuts.any(cut => channel.runs_cut(cut) and is_listed(layout.cuts, cut.name))
+}
+
+fn Campaign.validate_change(self, layout: Str, change: Change) {
+  claim succeeds == is_valid_change(self, change)
+
+  layer = @master.layers.first_where(layer => layer.name == change.name)
+    else fail Mistake.unknown(:layer, change.name)
+  if change.text is not none and layer.text is none {
+    fail Mistake.no_text_to_change(layout, change.name)
+  }
+
+  // The letters may have been shrunk or rewrapped, and a wrong guess could pass ones too small.
+  resizes = change.width is not none or change.height is not none
+  if resizes and change.text?.height is none and @is_notice(change.name) {
+    fail Mistake.resized_notice(layout, change.name)
+  }
+}
+
+fn Campaign.is_notice(self, layer: Str) -> Bool { @links.any(link => link.notice == layer) }
