@@ -2,10 +2,10 @@
 part campaign_layouts
 
 import json { Json }
-import ./change { Change }
+import ./change { Change, Draft }
 import ./cut { Cut }
 import ./layer { Layer }
-import ./layout { Layout, VersionName, is_listed }
+import ./layout { Layout, VersionName, changes_by_layer, is_listed }
 import ./limits { Limits }
 import ./link { Link }
 import ./reading { ReadingTime, TextSize, has_unspaced_script }
@@ -106,6 +106,8 @@ pub type Mistake =
   | changed_twice(Text, Text)  // A layout, and the layer that it changes. So are the next two.
   | no_text_to_change(Text, Text)
   | resized_notice(Text, Text)
+  | reversed_layer(Text)
+  | in_version(VersionName, Mistake)  // What's wrong once all of a version's layouts are applied.
 
 pub fn Mistake.message(self) -> Text {
   match self {
@@ -127,6 +129,9 @@ pub fn Mistake.message(self) -> Text {
       "the layout \"{layout}\" changes the text of the layer \"{layer}\", which has none"
     :resized_notice(layout, notice) =>
       "the layout \"{layout}\" resizes the notice \"{notice}\" without giving its letters' height"
+    :reversed_layer(name) => "the layer \"{name}\" ends before it begins"
+    :in_version(version, mistake) =>
+      "in {version.channel} / {version.crop} / {version.cut}, {mistake.message()}"
   }
 }
 
@@ -168,10 +173,14 @@ spec fn is_valid_link(campaign: Campaign, link: Link) -> Bool {
   notice = campaign.master.layers.first_where(layer => layer.name == link.notice) else return false
   names_real_layers(link, campaign.master.layers)
     and link.claim_layer != link.notice
-    and notice.text is some(text)
+    and is_valid_notice(notice, campaign.channels)
+}
+
+spec fn is_valid_notice(notice: Layer, channels: [Channel]) -> Bool {
+  notice.text is some(text)
     and TextSize.measure(text.content).words > 0
     and text.height <= notice.height
-    and (not has_unspaced_script(text.content) or all_count_characters(campaign.channels))
+    and (not has_unspaced_script(text.content) or all_count_characters(channels))
 }
 
 spec fn all_count_characters(channels: [Channel]) -> Bool {
@@ -220,6 +229,7 @@ pub fn Campaign.validate(self) fails Mistake {
   for cut in @cuts { @validate_cut(cut) }
   for layer in @master.layers { @validate_layer(layer) }
   for layout in @layouts { @validate_layout(layout) }
+  for channel in @channels { @validate_versions(channel) }
 }
 
 fn refuse_duplicates(part: Part, names: [Text]) {
@@ -248,23 +258,29 @@ fn Campaign.validate_link(self, link: Link) {
 
   notice = @master.layers.first_where(layer => layer.name == link.notice)
     else fail Mistake.unknown(:layer, link.notice)
-  text = notice.text else fail Mistake.notice_without_text(link.notice)
-  if TextSize.measure(text.content).words == 0 { fail Mistake.notice_without_text(link.notice) }
-
-  // Only the box is checked for cropping and overlap, so letters outside it could be lost unseen.
-  if text.height > notice.height { fail Mistake.overflowing_notice(link.notice) }
-
-  if has_unspaced_script(text.content) {
-    for channel in @channels {
-      if channel.reading_time.characters_per_minute is none {
-        fail Mistake.missing_pace(channel.name, link.notice)
-      }
-    }
-  }
+  validate_notice(notice, @channels)
 
   name = link.claim_layer else return
   if not @master.layers.any(layer => layer.name == name) { fail Mistake.unknown(:layer, name) }
   if name == link.notice { fail Mistake.own_notice(name) }
+}
+
+fn validate_notice(notice: Layer, channels: [Channel]) {
+  claim succeeds == is_valid_notice(notice, channels)
+
+  text = notice.text else fail Mistake.notice_without_text(notice.name)
+  if TextSize.measure(text.content).words == 0 { fail Mistake.notice_without_text(notice.name) }
+
+  // Only the box is checked for cropping and overlap, so letters outside it could be lost unseen.
+  if text.height > notice.height { fail Mistake.overflowing_notice(notice.name) }
+
+  if has_unspaced_script(text.content) {
+    for channel in channels {
+      if channel.reading_time.characters_per_minute is none {
+        fail Mistake.missing_pace(channel.name, notice.name)
+      }
+    }
+  }
 }
 
 fn Campaign.validate_channel(self, channel: Channel) {

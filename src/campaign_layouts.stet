@@ -80,3 +80,32 @@ fn Campaign.validate_change(self, layout: Str, change: Change) {
 }
 
 fn Campaign.is_notice(self, layer: Str) -> Bool { @links.any(link => link.notice == layer) }
+
+fn Campaign.validate_versions(self, channel: Channel) {
+  for crop in @crops {
+    if not channel.runs_crop(crop) { continue }
+    for cut in @cuts {
+      if not channel.runs_cut(cut) { continue }
+      version = name_version(channel, crop, cut)
+      @validate_version(channel, @layouts_for(version)) catch mistake {
+        fail Mistake.in_version(version, mistake)
+      }
+    }
+  }
+}
+
+// A layer that the layouts leave alone has already been checked, as part of the master.
+fn Campaign.validate_version(self, channel: Channel, layouts: [Layout]) {
+  changes = changes_by_layer(layouts)
+  for layer in @master.layers {
+    if changes.get(layer.name) is some(own) { @validate_draft(channel, Draft(layer, own)) }
+  }
+}
+
+fn Campaign.validate_draft(self, channel: Channel, take draft: Draft) {
+  if draft.last < draft.first { fail Mistake.reversed_layer(draft.layer.name) }
+  is_hidden = draft.is_hidden
+  layer = draft.into_layer()
+  if @is_notice(layer.name) { validate_notice(layer, [channel]) }
+  if not is_hidden { @validate_layer(layer) }
+}

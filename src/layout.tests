@@ -134,3 +134,64 @@ test "a layout can't excuse a mistake in the master" {
   campaign.master.layers[0].opacity = 0
   expect complaint(campaign) == `the claim "offer" is never in the master's picture`
 }
+
+test "a version is only checked once all of its layouts are applied" {
+  var campaign = with_extra(`{"name": "terms", "last": 50}`)
+  campaign.layouts[2].cuts = ["6s"]
+  campaign.layouts.insert(0, campaign.layouts.remove(2))
+  expect social(campaign, "6s")[..2] == [
+    "FAIL social / tall / 6s (with extra, narrow, early)",
+    readable_for("51 (0-50), needs 49 more"),
+  ]
+}
+
+test "two layouts that are each sound can clash in the one version that they share" {
+  var campaign = with_extra(`{"name": "router", "last": 200}`)
+  campaign.layouts[1].layers.push(Change { name: "router", first: 200 })
+  expect complaint(campaign) is none
+
+  campaign.layouts[1].layers[1].first = 201
+  expect complaint(campaign) == `in social / tall / 6s, the layer "router" ends before it begins`
+}
+
+test "layouts can't clash in a version that no channel runs" {
+  var campaign = with_extra(`{"name": "router", "last": 200}`)
+  late = Change { name: "router", first: 201 }
+  campaign.layouts.push(Layout { name: "late", crops: ["wide"], layers: [late] })
+  expect complaint(campaign) is none
+}
+
+test "a notice is checked even if it's hidden, and its version doesn't require it" {
+  (fields, message) = each(
+    (`"last": 50`, `the layer "terms" ends before it begins`),
+    (`"text": {"content": " "}`, `the notice "terms" has no text`),
+    (`"text": {"height": 150.001}`, `the notice "terms" has letters that are taller than its box`),
+    (
+      `"text": {"content": "円"}`,
+      `the channel "social" needs characters_per_minute to time the notice "terms"`,
+    ),
+  )
+  campaign = with_extra(
+    `{"name": "offer", "hidden": true}, {"name": "terms", "hidden": true, ` + fields + "}"
+  )
+  expect complaint(campaign) == "in social / tall / 15s, {message}"
+}
+
+test "letters may fill the version's own box, and text that's no notice isn't checked" {
+  expect complaint_of("terms", `"text": {"height": 150}`) is none
+
+  var campaign = with_extra(`{"name": "offer", "text": {"content": "", "height": 999}}`)
+  campaign.master.layers[0].text = campaign.master.layers[1].text
+  expect complaint(campaign) is none
+}
+
+test "a claim that's nowhere in the master's picture has to be hidden by the last word on it" {
+  gone = each(`"x": 1920`, `"first": 375`, `"keyframes": {"width": [{"frame": 0, "value": 0}]}`)
+  var campaign = with_extra(`{"name": "offer", "hidden": true, ` + gone + "}")
+  expect complaint(campaign) is none
+
+  shown = Change { name: "offer", hidden: false }
+  campaign.layouts.push(Layout { name: "again", cuts: ["6s"], layers: [shown] })
+  expect complaint(campaign)
+    == `in social / tall / 6s, the claim "offer" is never in the master's picture`
+}

@@ -235,3 +235,22 @@ test "a layout that's misnamed or unused is refused" with scenarios {
   campaign.layouts[2] = layout
   with_tool(() => { expect run_on(campaign) == refusal(message) })
 }
+
+test "a version that its layouts leave unfit is refused by name" with scenarios {
+  (changes, message) = each(
+    (`{"name": "terms", "last": 50}`, `the layer "terms" ends before it begins`),
+    (
+      `{"name": "terms", "text": {"height": 151}}`,
+      `the notice "terms" has letters that are taller than its box`,
+    ),
+    (
+      `{"name": "terms", "text": {"content": "新規のお客様に限ります。"}}`,
+      `the channel "social" needs characters_per_minute to time the notice "terms"`,
+    ),
+    (`{"name": "offer", "first": 2500}`, `the claim "offer" is never in the master's picture`),
+    (`{"name": "offer", "opacity": 0}`, `the claim "offer" is never in the master's picture`),
+  )
+  with_tool(() => {
+    expect run_on(with_extra(changes)) == refusal("in social / tall / 15s, {message}")
+  })
+}
