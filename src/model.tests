@@ -2,7 +2,9 @@
 // small grid of whole pixels, treats a rectangle as a set of cells, and calls none of the library.
 import json
 import random
-import ./campaign { Campaign }
+import ./campaign { Campaign, Channel, Crop }
+import ./cut { Cut }
+import ./layout { Layout }
 import ./notice { NoticeReport }
 import ./smallprint { check_campaign }
 
@@ -12,14 +14,15 @@ const layer_count = 4
 const frame_rate = 4
 const picture_side = 10  // So a pixel is 10% of the picture.
 
-// Each layer's stated width and height, at which its letters are 2 pixels tall.
-const stated_side = 4
+// A layer's plain size, and its letters' height at that size. Only layouts change them.
+data Stated { width: Int = 4, height: Int = 4, letters: Int = 2 }
 
 data Block { x: Int, y: Int, width: Int, height: Int, opacity: Int = 100 }
 
 data World {
   blocks: List<List<Block>>,  // For each layer, its block on each frame of the master.
   words: List<Int>,           // For each layer.
+  stated: List<Stated>,       // For each layer.
   links: List<(Int, Int)>,    // From a claim to its notice.
   crop: Block,
   segments: List<(Int, Int)>,
@@ -61,6 +64,7 @@ fn random_world(seed: Int) -> World {
   World {
     blocks: List.filled_by(layer_count, _ => random_path(edit rng)),
     words: List.filled_by(layer_count, _ => 1 + rng.below(3)),
+    stated: List.filled(layer_count, Stated {}),
     links: List.filled_by(1 + rng.below(2), _ => {
       from = rng.below(layer_count)
       (from, (from + 1 + rng.below(layer_count - 1)) % layer_count)
@@ -78,9 +82,10 @@ fn random_world(seed: Int) -> World {
 
 fn World.layer_json(self, layer: Int) -> Text {
   path = @blocks[layer]
+  stated = @stated[layer]
   """
-    \{"name": "{layer}", "x": 0, "y": 0, "width": {stated_side}, "height": {stated_side},
-      "text": \{"content": "{"word ".repeat(@words[layer])}", "height": 2},
+    \{"name": "{layer}", "x": 0, "y": 0, "width": {stated.width}, "height": {stated.height},
+      "text": \{"content": "{"word ".repeat(@words[layer])}", "height": {stated.letters}},
       "keyframes": \{
         "x": {track_json(path.map(block => block.x))},
         "y": {track_json(path.map(block => block.y))},
@@ -142,7 +147,8 @@ fn World.problems(self, notice: Int, at: Int) -> Set<Text> {
     return found
   }
 
-  if min(block.width, block.height) * 2 < stated_side { found.add("too_small") }
+  Stated { width, height, letters } = @stated[notice]
+  if block.width * letters < width or block.height * letters < height { found.add("too_small") }
   if block.opacity < 50 { found.add("faint") }
   if at > 0 and @blocks[notice][played[at - 1]].cells().has_any(@crop.cells()) {
     before = @blocks[notice][played[at - 1]].corners()
@@ -260,4 +266,221 @@ test "the library agrees with the model" {
 
   // The comparison only means something if both verdicts, and refusals, are common.
   expect passed >= 100 and failed >= 100 and refused >= 100
+}
+
+// A layer as the designer writes it, or just the fields that a layout changes. `words` and
+// `letters` are its text's, `hidden` is 0 or 1, and a track has a value for each frame, or is
+// empty.
+data Sheet { numbers: Map<Text, Int>, tracks: Map<Text, List<Int>> }
+
+// A layout. It's for one channel, crop or cut wherever `only` has one's name.
+data Overlay { name: Text, only: Map<Text, Text>, changes: Map<Int, Sheet> }
+
+fn tracks_of(path: [Block]) -> Map<Text, List<Int>> {
+  Map.of_pairs([
+    ("x", path.map(block => block.x)),
+    ("y", path.map(block => block.y)),
+    ("width", path.map(block => block.width)),
+    ("height", path.map(block => block.height)),
+    ("opacity", path.map(block => block.opacity)),
+  ])
+}
+
+fn random_change(edit rng: random.Rng) -> Sheet {
+  var change = Sheet { numbers: Map(), tracks: Map() }
+  for property, track in tracks_of(random_path(edit rng)) {
+    if rng.below(5) == 0 { change.numbers[property] = track[rng.below(master_frames)] }
+    if rng.below(5) == 0 {
+      change.tracks[property] = if rng.below(2) == 0 { [] } else { track }
+    }
+  }
+
+  for (field, end) in [("first", 8), ("last", 24), ("words", 5), ("hidden", 2)] {
+    if rng.below(4) == 0 { change.numbers[field] = rng.below(end) }
+  }
+
+  resizes = change.numbers.has("width") or change.numbers.has("height")
+  if rng.below(10) < if resizes { 9 } else { 2 } { change.numbers["letters"] = 1 + rng.below(2) }
+  change
+}
+
+fn random_overlays(seed: Int) -> List<Overlay> {
+  var rng = random.new(-1 - seed)
+  List.filled_by(1 + rng.below(4), at => {
+    var overlay = Overlay { name: "layout {at}", only: Map(), changes: Map() }
+    for list in ["channels", "crops", "cuts"] {
+      if rng.below(3) == 0 { overlay.only[list] = ["a", "b"][rng.below(2)] }
+    }
+
+    for _ in 0..rng.below(4) {
+      overlay.changes[rng.below(layer_count)] = random_change(edit rng)
+    }
+
+    overlay
+  })
+}
+
+fn Sheet.change_json(self, layer: Int) -> Text {
+  var fields: List<Text> = ["\"name\": \"{layer}\""], text = List<Text>()
+  for field, number in @numbers {
+    match field {
+      "words" => text.push("\"content\": \"{"word ".repeat(number)}\"")
+      "letters" => text.push("\"height\": {number}")
+      "hidden" => fields.push("\"hidden\": {number == 1}")
+      else => fields.push("\"{field}\": {number}")
+    }
+  }
+
+  tracks = @tracks.map((property, track) => "\"{property}\": {track_json(track)}")
+  if not text.is_empty() { fields.push("\"text\": {object_json(text)}") }
+  if not tracks.is_empty() { fields.push("\"keyframes\": {object_json(tracks)}") }
+  object_json(fields)
+}
+
+fn object_json(fields: [Text]) -> Text { "\{{fields.join(", ")}}" }
+
+fn Overlay.layout_json(self) -> Text {
+  changes = list_json(@changes.map((layer, change) => change.change_json(layer)))
+  lists = @only.map((list, name) => "\"{list}\": [\"{name}\"]")
+  object_json(lists + ["\"name\": \"{@name}\"", "\"layers\": {changes}"])
+}
+
+// It has eight versions, which only their layouts tell apart.
+fn World.campaign_with(self, overlays: [Overlay]) -> Campaign {
+  var campaign = Campaign.parse(@campaign_json())
+  campaign.channels = ["a", "b"].map(name => Channel { ..campaign.channels[0], name })
+  campaign.crops = ["a", "b"].map(name => Crop { ..campaign.crops[0], name })
+  campaign.cuts = ["a", "b"].map(name => Cut { ..campaign.cuts[0], name })
+  campaign.layouts = overlays.map(overlay => json.decode_strict<Layout>(overlay.layout_json()))
+  campaign
+}
+
+fn World.sheet(self, layer: Int, overlays: [Overlay]) -> Sheet {
+  Stated { width, height, letters } = @stated[layer]
+  var sheet = Sheet {
+    numbers: Map.of_pairs([
+      ("x", 0),
+      ("y", 0),
+      ("width", width),
+      ("height", height),
+      ("opacity", 100),
+      ("first", 0),
+      ("last", 999_999),
+      ("words", @words[layer]),
+      ("letters", letters),
+      ("hidden", 0),
+    ]),
+    tracks: tracks_of(@blocks[layer]),
+  }
+
+  for change in overlays.filter_map(overlay => overlay.changes.get(layer)) {
+    for field, number in change.numbers {
+      sheet.numbers[field] = number
+      sheet.tracks[field] = []
+    }
+
+    for property, track in change.tracks { sheet.tracks[property] = track }
+  }
+
+  sheet
+}
+
+fn Sheet.number(self, field: Str) -> Int { @numbers.get(field) else panic("a layer has them all") }
+
+fn Sheet.block(self, frame: Int) -> Block {
+  [x, y, width, height, opacity] = ["x", "y", "width", "height", "opacity"].map(
+    property => @tracks.get(property)?.get(frame) else @number(property)
+  ) else panic("there are five")
+  is_shown = @number("hidden") == 0 and @number("first") <= frame <= @number("last")
+  Block { x, y, width, height, opacity: if is_shown { opacity } else { 0 } }
+}
+
+// One version's master, as it would be written by hand, and all that's wrong with it.
+data Rewrite { world: World, layouts: List<Text>, complaints: List<Text> }
+
+fn World.rewrite(self, overlays: [Overlay], channel: Str, crop: Str, cut: Str) -> Rewrite {
+  names = Map.of_pairs([("channels", channel), ("crops", crop), ("cuts", cut)])
+  used = overlays.filter(overlay => overlay.only.all((list, name) => names.get(list) == name))
+  sheets = List.filled_by(layer_count, layer => @sheet(layer, used))
+  world = World {
+    ..self,
+    blocks: sheets.map(sheet => List.filled_by(master_frames, frame => sheet.block(frame))),
+    words: sheets.map(sheet => sheet.number("words")),
+    stated: sheets.map(sheet => Stated {
+      width: sheet.number("width"),
+      height: sheet.number("height"),
+      letters: sheet.number("letters"),
+    }),
+  }
+
+  var wrong = List<Text>()
+  for layer, sheet in sheets {
+    if sheet.number("last") < sheet.number("first") {
+      wrong.push("the layer \"{layer}\" ends before it begins")
+    }
+
+    if sheet.number("hidden") == 0 and world.unseen_claims().has(layer) {
+      wrong.push("the claim \"{layer}\" is never in the master's picture")
+    }
+  }
+
+  for (_, notice) in @links {
+    if world.words[notice] == 0 { wrong.push("the notice \"{notice}\" has no text") }
+    if world.stated[notice].letters > world.stated[notice].height {
+      wrong.push("the notice \"{notice}\" has letters that are taller than its box")
+    }
+  }
+
+  Rewrite {
+    world,
+    layouts: used.map(overlay => overlay.name),
+    complaints: wrong.map(complaint => "in {channel} / {crop} / {cut}, {complaint}"),
+  }
+}
+
+fn World.guessed_sizes(self, overlay: Overlay) -> List<Text> {
+  @links.filter_map(((_, notice)) => {
+    given = (try overlay.changes.get(notice)).numbers
+    if given.has("letters") or not (given.has("width") or given.has("height")) { return none }
+    "the layout \"{overlay.name}\" resizes the notice \"{notice}\" without giving its letters' height"
+  })
+}
+
+test "each version agrees with the model of a master that's written that way by hand" {
+  set_time_limit(120s)
+  var mended = 0, broken = 0, refused = 0
+  for seed in 0..1000 {
+    var world = random_world(seed)
+    unseen = world.unseen_claims()
+    world.links.retain(((from, _)) => not unseen.has(from))
+    overlays = random_overlays(seed)
+    rewrites = ["a", "b"].flat_map(channel => ["a", "b"].flat_map(crop => {
+      ["a", "b"].map(cut => world.rewrite(overlays, channel, crop, cut))
+    }))
+
+    complaints = overlays.flat_map(overlay => world.guessed_sizes(overlay))
+      + rewrites.flat_map(rewrite => rewrite.complaints)
+    campaign = world.campaign_with(overlays)
+    report = check_campaign(campaign) catch mistake {
+      expect complaints.has(mistake.message())
+      refused += 1
+      continue
+    }
+
+    expect complaints == [] and report.versions.size == rewrites.size
+    master_passes = world.required_notices().all(notice => world.can_read(notice))
+    for at, version in report.versions {
+      by_hand = rewrites[at].world
+      required = by_hand.required_notices()
+      expect version.layouts == rewrites[at].layouts and version.notices.size == required.size
+      for index, notice in required { by_hand.compare(notice, version.notices[index]) }
+      expect version.passes == required.all(notice => by_hand.can_read(notice))
+
+      if version.passes and not master_passes { mended += 1 }
+      if master_passes and not version.passes { broken += 1 }
+    }
+  }
+
+  // Layouts have to turn verdicts both ways, and be refused, for the comparison to mean something.
+  expect mended >= 100 and broken >= 100 and refused >= 100
 }
