@@ -96,6 +96,7 @@ fn Campaign.validate_versions(self, channel: Channel) {
 
 // A layer that the layouts leave alone has already been checked, as part of the master.
 fn Campaign.validate_version(self, channel: Channel, layouts: [Layout]) {
+  if layouts.is_empty() { return }
   changes = changes_by_layer(layouts)
   for layer in @master.layers {
     if changes.get(layer.name) is some(own) { @validate_draft(channel, Draft(layer, own)) }
