@@ -65,7 +65,7 @@ pub type Fault = version.Fault
 pub type Obstruction = version.Obstruction
 pub type Mistake = campaign.Mistake
 pub type Part = campaign.Part
-pub type VersionName = layout.VersionName
+pub type VersionName = campaign.VersionName
 
 // Checks every version. Fails if the campaign's parts don't fit together.
 pub fn check_campaign(supplied: Campaign) -> Report fails Mistake {

@@ -1,11 +1,11 @@
 // All that a designer supplies: a master, and the shapes, lengths and channels that it's made for.
-part campaign_layouts
+part campaign_layouts, proofs/campaign
 
 import json { Json }
-import ./change { Change, Draft }
+import ./change { Change, Draft, draft_of }
 import ./cut { Cut }
 import ./layer { Layer }
-import ./layout { Layout, VersionName, changes_by_layer, is_listed }
+import ./layout { Layout, by_hand, changes_by_layer, changes_to, is_listed }
 import ./limits { Limits }
 import ./link { Link }
 import ./reading { ReadingTime, TextSize, has_unspaced_script }
@@ -78,16 +78,44 @@ pub fn Channel.runs_cut(self, cut: Cut) -> Bool {
   @cuts?.has(cut.name) else true
 }
 
-internal fn name_version(channel: Channel, crop: Crop, cut: Cut) -> VersionName {
-  VersionName { channel: channel.name, crop: crop.name, cut: cut.name }
+pub spec fn has_version(campaign: Campaign, channel: Channel, crop: Crop, cut: Cut) -> Bool {
+  campaign.channels.has(channel)
+    and campaign.crops.has(crop)
+    and campaign.cuts.has(cut)
+    and channel.runs_crop(crop)
+    and channel.runs_cut(cut)
+}
+
+pub spec fn is_for(layout: Layout, channel: Channel, crop: Crop, cut: Cut) -> Bool {
+  is_listed(layout.channels, channel.name)
+    and is_listed(layout.crops, crop.name)
+    and is_listed(layout.cuts, cut.name)
 }
 
 // The layouts that a version uses, in the order in which they're applied.
-internal fn Campaign.layouts_for(self, version: VersionName) -> List<Layout> {
-  @layouts.filter(layout => layout.includes(version))
+pub spec fn used_layouts(
+  campaign: Campaign,
+  channel: Channel,
+  crop: Crop,
+  cut: Cut,
+) -> List<Layout> {
+  campaign.layouts.filter(layout => is_for(layout, channel, crop, cut))
+}
+
+internal fn Campaign.layouts_for(self, channel: Channel, crop: Crop, cut: Cut) -> List<Layout> {
+  claim result == used_layouts(self, channel, crop, cut)
+
+  @layouts.filter(
+    layout => is_listed(layout.channels, channel.name)
+      and is_listed(layout.crops, crop.name)
+      and is_listed(layout.cuts, cut.name)
+  )
 }
 
 pub type Part = layer | crop | cut | channel | layout
+
+// The names of a version's channel, crop and cut.
+pub data VersionName { channel: Text, crop: Text, cut: Text }
 
 // A way in which a campaign's parts don't fit together. Each Text is a part's name.
 pub type Mistake =
@@ -167,9 +195,11 @@ pub spec fn is_valid(campaign: Campaign) -> Bool {
     and (every cut in campaign.cuts { is_valid_cut(campaign, cut) })
     and (every layer in campaign.master.layers { is_valid_layer(campaign, layer) })
     and (every layout in campaign.layouts { is_valid_layout(campaign, layout) })
+    and (every channel in campaign.channels { has_valid_versions(campaign, channel) })
 }
 
 spec fn is_valid_link(campaign: Campaign, link: Link) -> Bool {
+  opaque
   notice = campaign.master.layers.first_where(layer => layer.name == link.notice) else return false
   names_real_layers(link, campaign.master.layers)
     and link.claim_layer != link.notice
@@ -222,14 +252,26 @@ pub fn Campaign.validate(self) fails Mistake {
   refuse_duplicates(:cut, @cuts.map(cut => cut.name))
   refuse_duplicates(:channel, @channels.map(channel => channel.name))
   refuse_duplicates(:layout, @layouts.map(layout => layout.name))
+  prove @master.layers.all_distinct(layer => layer.name)
+  prove @crops.all_distinct(crop => crop.name)
+  prove @cuts.all_distinct(cut => cut.name)
+  prove @channels.all_distinct(channel => channel.name)
+  prove @layouts.all_distinct(layout => layout.name)
 
   for link in @links { @validate_link(link) }
+  prove every link in @links { is_valid_link(self, link) }
   for channel in @channels { @validate_channel(channel) }
   for crop in @crops { @validate_crop(crop) }
   for cut in @cuts { @validate_cut(cut) }
   for layer in @master.layers { @validate_layer(layer) }
   for layout in @layouts { @validate_layout(layout) }
   for channel in @channels { @validate_versions(channel) }
+  prove every channel in @channels { is_valid_channel(self, channel) }
+  prove every crop in @crops { is_valid_crop(self, crop) }
+  prove every cut in @cuts { is_valid_cut(self, cut) }
+  prove every layer in @master.layers { is_valid_layer(self, layer) }
+  prove every layout in @layouts { is_valid_layout(self, layout) }
+  prove every channel in @channels { has_valid_versions(self, channel) }
 }
 
 fn refuse_duplicates(part: Part, names: [Text]) {

@@ -2,6 +2,7 @@
 part of campaign
 
 spec fn is_valid_layout(campaign: Campaign, layout: Layout) -> Bool {
+  opaque
   (every name in layout.channels else [] { campaign.channels.any(channel => channel.name == name) })
     and (every name in layout.crops else [] { campaign.crops.any(crop => crop.name == name) })
     and (every name in layout.cuts else [] { campaign.cuts.any(cut => cut.name == name) })
@@ -14,9 +15,7 @@ spec fn is_used(campaign: Campaign, layout: Layout) -> Bool {
   any channel in campaign.channels {
     any crop in campaign.crops {
       any cut in campaign.cuts {
-        channel.runs_crop(crop)
-          and channel.runs_cut(cut)
-          and layout.includes(name_version(channel, crop, cut))
+        channel.runs_crop(crop) and channel.runs_cut(cut) and is_for(layout, channel, crop, cut)
       }
     }
   }
@@ -28,6 +27,34 @@ spec fn is_valid_change(campaign: Campaign, change: Change) -> Bool {
   if change.width is none and change.height is none { return true }
   (change.text is some(text) and text.height is not none)
     or every link in campaign.links { link.notice != change.name }
+}
+
+spec fn has_valid_versions(campaign: Campaign, channel: Channel) -> Bool {
+  opaque
+  every crop in campaign.crops {
+    every cut in campaign.cuts {
+      if channel.runs_crop(crop) and channel.runs_cut(cut) {
+        is_valid_version(campaign, channel, used_layouts(campaign, channel, crop, cut))
+      }
+    }
+  }
+}
+
+// A layer that the layouts leave alone is covered by the rules for the master.
+spec fn is_valid_version(campaign: Campaign, channel: Channel, layouts: [Layout]) -> Bool {
+  opaque
+  every layer in campaign.master.layers {
+    changes_to(layer.name, layouts).is_empty()
+      or is_valid_draft(campaign, channel, draft_of(layer, changes_to(layer.name, layouts)))
+  }
+}
+
+spec fn is_valid_draft(campaign: Campaign, channel: Channel, draft: Draft) -> Bool {
+  layer = draft.as_written()
+  draft.first <= draft.last
+    and (is_valid_notice(layer, [channel])
+      or every link in campaign.links { link.notice != layer.name })
+    and (draft.is_hidden or is_valid_layer(campaign, layer))
 }
 
 fn Campaign.validate_layout(self, layout: Layout) {
@@ -82,20 +109,23 @@ fn Campaign.validate_change(self, layout: Str, change: Change) {
 fn Campaign.is_notice(self, layer: Str) -> Bool { @links.any(link => link.notice == layer) }
 
 fn Campaign.validate_versions(self, channel: Channel) {
+  claim succeeds == has_valid_versions(self, channel)
+
   for crop in @crops {
     if not channel.runs_crop(crop) { continue }
     for cut in @cuts {
       if not channel.runs_cut(cut) { continue }
-      version = name_version(channel, crop, cut)
-      @validate_version(channel, @layouts_for(version)) catch mistake {
+      @validate_version(channel, @layouts_for(channel, crop, cut)) catch mistake {
+        version = VersionName { channel: channel.name, crop: crop.name, cut: cut.name }
         fail Mistake.in_version(version, mistake)
       }
     }
   }
 }
 
-// A layer that the layouts leave alone has already been checked, as part of the master.
 fn Campaign.validate_version(self, channel: Channel, layouts: [Layout]) {
+  claim succeeds == is_valid_version(self, channel, layouts)
+
   if layouts.is_empty() { return }
   changes = changes_by_layer(layouts)
   for layer in @master.layers {
@@ -104,6 +134,8 @@ fn Campaign.validate_version(self, channel: Channel, layouts: [Layout]) {
 }
 
 fn Campaign.validate_draft(self, channel: Channel, take draft: Draft) {
+  claim succeeds == is_valid_draft(self, channel, old draft)
+
   if draft.last < draft.first { fail Mistake.reversed_layer(draft.layer.name) }
   is_hidden = draft.is_hidden
   layer = draft.into_layer()

@@ -1,6 +1,6 @@
 // Changes to the master's layers, which only some of its versions get.
 import json { Json }
-import ./change { Change, Draft }
+import ./change { Change, Draft, draft_of }
 import ./layer { Layer }
 
 // Without a list of channels, crops or cuts, a layout includes all that there are.
@@ -14,24 +14,47 @@ pub data Layout {
 
 pub Layout is Json
 
-// The names of a version's channel, crop and cut.
-pub data VersionName { channel: Text, crop: Text, cut: Text }
+pub fn is_listed(names: List<Text>?, name: Str) -> Bool {
+  // Only a list that leaves a name out keeps a layout from a version.
+  claim result != (names is some(list) and every other in list { other != name })
 
-internal fn Layout.includes(self, version: VersionName) -> Bool {
-  is_listed(@channels, version.channel)
-    and is_listed(@crops, version.crop)
-    and is_listed(@cuts, version.cut)
+  names?.has(name) else true
 }
 
-pub fn is_listed(names: List<Text>?, name: Str) -> Bool { names?.has(name) else true }
+// The layouts' changes to one layer, in order.
+pub spec fn changes_to(name: Text, layouts: [Layout]) -> List<Change> {
+  layouts.flat_map(layout => layout.layers).filter(change => change.name == name)
+}
+
+// The layer that a designer would write by hand, in place of these layouts.
+pub spec fn by_hand(layer: Layer, layouts: [Layout]) -> Layer {
+  opaque
+
+  claim result.name == layer.name
+
+  // A layer that no layout changes is just as it is in the master.
+  claim if changes_to(layer.name, layouts).is_empty() { result == layer }
+
+  draft_of(layer, changes_to(layer.name, layouts)).as_written()
+}
 
 // The layouts' changes in order, under the name of the layer that each is for.
 pub fn changes_by_layer(layouts: [Layout]) -> Map<Text, List<Change>> {
+  claim every name: Text {
+    if result.get(name) is some(own) {
+      own == changes_to(name, layouts) and not own.is_empty()
+    } else {
+      changes_to(name, layouts).is_empty()
+    }
+  }
+
   layouts.flat_map(layout => layout.layers).group_by(change => change.name)
 }
 
 // Returns the layers as the layouts leave them. None may be left ending before it begins.
 pub fn lay_out(layers: [Layer], layouts: [Layout]) -> List<Layer> {
+  claim result == layers.map(layer => by_hand(layer, layouts))
+
   changes = changes_by_layer(layouts)
   layers.map(layer => Draft(layer, changes.get(layer.name) else []).into_layer())
 }

@@ -2,10 +2,13 @@
 part proofs/smallprint
 
 import json { Json }
-import ./campaign { Campaign, Channel, Crop, Master, is_valid, leaves_nothing_out, name_version }
+import ./campaign {
+  Campaign, Channel, Crop, Master, has_version, notice_has_its_pace, is_valid, leaves_nothing_out,
+  used_layouts,
+}
 import ./cut { Cut }
 import ./layer { Layer }
-import ./layout { lay_out }
+import ./layout { by_hand, lay_out }
 import ./link { are_its_reports, check_links, keeps_its_notices }
 import ./notice { NoticeReport }
 import ./reading { TextSize, allows_for_script, has_unspaced_script, is_long_enough }
@@ -25,11 +28,23 @@ pub data VersionReport {
 
 pub Report is Json
 
+// The layers of a master that was written by hand for this one version.
+spec fn layers_for(campaign: Campaign, channel: Channel, crop: Crop, cut: Cut) -> List<Layer> {
+  opaque
+
+  claim result.size == campaign.master.layers.size
+  claim every at, layer in result {
+    layer == by_hand(campaign.master.layers[at], used_layouts(campaign, channel, crop, cut))
+  }
+
+  campaign.master.layers.map(layer => by_hand(layer, used_layouts(campaign, channel, crop, cut)))
+}
+
 // The version that the designer asked for. The claims use this and not `make_version`, or they'd
 // follow a slip in it.
 spec fn version_for(campaign: Campaign, channel: Channel, crop: Crop, cut: Cut) -> Version {
   Version {
-    layers: campaign.master.layers,
+    layers: layers_for(campaign, channel, crop, cut),
     frame_rate: campaign.master.frame_rate,
     picture: Rect { x: crop.x, y: crop.y, width: crop.width, height: crop.height },
     timeline: cut.played(),
@@ -70,6 +85,9 @@ spec fn all_choices(campaign: Campaign) -> List<Choice> {
   }
 
   claim every choice in result { campaign.channels.has(choice.channel) }
+  claim every choice in result {
+    campaign.crops.has(choice.crop) and campaign.cuts.has(choice.cut)
+  }
 
   campaign.channels.flat_map(channel => channel_choices(campaign, channel))
 }
@@ -84,12 +102,14 @@ pub proof fn no_version_is_missed(campaign: Campaign, channel: Channel, crop: Cr
   prove channel_choices(campaign, channel).has(Choice { channel, crop, cut })
 }
 
-// Whether the report has this version's names, its verdict and its notices.
+// Whether the report has this version's names, its layouts, its verdict and its notices.
 spec fn VersionReport.describes(self, campaign: Campaign, choice: Choice) -> Bool {
   version = version_for(campaign, choice.channel, choice.crop, choice.cut)
   @channel == choice.channel.name
     and @crop == choice.crop.name
     and @cut == choice.cut.name
+    and @layouts
+      == used_layouts(campaign, choice.channel, choice.crop, choice.cut).map(layout => layout.name)
     and @passes == keeps_its_notices(version, campaign.links)
     and are_its_reports(@notices, version, campaign.links)
 }
@@ -100,9 +120,10 @@ spec fn describe_each(reports: [VersionReport], campaign: Campaign, choices: [Ch
 }
 
 // Whether the time that the report asks for suits the script that its notice is written in.
-spec fn suits_its_script(report: NoticeReport, campaign: Campaign, channel: Channel) -> Bool {
+spec fn suits_its_script(report: NoticeReport, campaign: Campaign, choice: Choice) -> Bool {
+  Choice { channel, crop, cut } = choice
   rate = campaign.master.frame_rate
-  every layer in campaign.master.layers {
+  every layer in layers_for(campaign, channel, crop, cut) {
     if layer.name == report.notice and layer.text is some(text) {
       allows_for_script(channel.reading_time, text.content, rate, report.required_frames)
     }
@@ -135,7 +156,7 @@ pub fn check_campaign(campaign: Campaign) -> Report {
   claim if succeeds {
     every at, version in result.versions {
       every report in version.notices {
-        suits_its_script(report, campaign, all_choices(campaign)[at].channel)
+        suits_its_script(report, campaign, all_choices(campaign)[at])
       }
     }
   }
@@ -190,7 +211,9 @@ fn make_version(
   crop: Crop,
   cut: Cut,
 ) -> Version {
-  claim identical(result, version_for(campaign, channel, crop, cut))
+  claim if layers == layers_for(campaign, channel, crop, cut) {
+    identical(result, version_for(campaign, channel, crop, cut))
+  }
 
   Version {
     layers,
@@ -207,7 +230,7 @@ fn check_version(campaign: Campaign, channel: Channel, crop: Crop, cut: Cut) -> 
   claim result.passes
     == keeps_its_notices(version_for(campaign, channel, crop, cut), campaign.links)
 
-  used = campaign.layouts_for(name_version(channel, crop, cut))
+  used = campaign.layouts_for(channel, crop, cut)
 
   // A version that has no layout reads the master's own layers, which saves copying them.
   layers: [Layer] = if used.is_empty() {
@@ -216,6 +239,7 @@ fn check_version(campaign: Campaign, channel: Channel, crop: Crop, cut: Cut) -> 
     lay_out(campaign.master.layers, used)
   }
 
+  prove layers == layers_for(campaign, channel, crop, cut)
   notices = check_links(make_version(campaign, layers, channel, crop, cut), campaign.links)
   layouts = used.map(layout => layout.name)
   passes = notices.all(notice => notice.passes())

@@ -19,9 +19,12 @@ proof fn lists_line_up<T: Exact>(
 
 proof fn versions_suit_scripts(campaign: Campaign, versions: [VersionReport], choices: [Choice]) {
   require is_valid(campaign), describe_each(versions, campaign, choices)
-  require every choice in choices { campaign.channels.has(choice.channel) }
+  require every choice in choices {
+    has_version(campaign, choice.channel, choice.crop, choice.cut)
+  }
+
   claim every at, version in versions {
-    every report in version.notices { suits_its_script(report, campaign, choices[at].channel) }
+    every report in version.notices { suits_its_script(report, campaign, choices[at]) }
   } by {
     notices_suit_scripts(campaign, version, choices[at])
   }
@@ -30,15 +33,16 @@ proof fn versions_suit_scripts(campaign: Campaign, versions: [VersionReport], ch
 // A notice is only reported if a link names it, so a valid campaign has the pace that it needs.
 proof fn notices_suit_scripts(campaign: Campaign, version: VersionReport, choice: Choice) {
   require is_valid(campaign), version.describes(campaign, choice)
-  require campaign.channels.has(choice.channel)
-  claim every report in version.notices { suits_its_script(report, campaign, choice.channel) }
+  require has_version(campaign, choice.channel, choice.crop, choice.cut)
+  claim every report in version.notices { suits_its_script(report, campaign, choice) }
 
+  spec layers = layers_for(campaign, choice.channel, choice.crop, choice.cut)
   prove every report in version.notices {
     any link in campaign.links { link.notice == report.notice }
   }
 
   prove every report in version.notices {
-    any layer in campaign.master.layers {
+    any layer in layers {
       layer.name == report.notice
         and layer.text is some(text)
         and is_long_enough(
@@ -50,13 +54,19 @@ proof fn notices_suit_scripts(campaign: Campaign, version: VersionReport, choice
     }
   }
 
-  prove every link in campaign.links {
-    every layer in campaign.master.layers {
-      if layer.name == link.notice
-          and layer.text is some(text)
-          and has_unspaced_script(text.content) {
-        choice.channel.reading_time.characters_per_minute is not none
-      }
+  prove every at, layer in layers {
+    if (any link in campaign.links { link.notice == layer.name })
+        and layer.text is some(text)
+        and has_unspaced_script(text.content) {
+      choice.channel.reading_time.characters_per_minute is not none
     }
+  } by {
+    notice_has_its_pace(
+      campaign,
+      choice.channel,
+      choice.crop,
+      choice.cut,
+      campaign.master.layers[at],
+    )
   }
 }
