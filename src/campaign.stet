@@ -2,7 +2,7 @@
 part campaign_layouts, proofs/campaign
 
 import json { Json }
-import ./change { Change, Draft, draft_of }
+import ./change { Change, Draft, draft_of, is_hidden_by }
 import ./cut { Cut }
 import ./layer { Layer }
 import ./layout { Layout, by_hand, changes_by_layer, changes_to, is_listed }

@@ -3,12 +3,13 @@ part proofs/smallprint
 
 import json { Json }
 import ./campaign {
-  Campaign, Channel, Crop, Master, has_version, notice_has_its_pace, is_valid, leaves_nothing_out,
-  used_layouts,
+  Campaign, Channel, Crop, Master, has_version, notice_has_its_pace, is_for, is_valid,
+  claim_is_shown, leaves_nothing_out, used_layouts,
 }
+import ./change { is_hidden_by }
 import ./cut { Cut }
 import ./layer { Layer }
-import ./layout { by_hand, lay_out }
+import ./layout { by_hand, changes_to, lay_out }
 import ./link { are_its_reports, check_links, keeps_its_notices }
 import ./notice { NoticeReport }
 import ./reading { TextSize, allows_for_script, has_unspaced_script, is_long_enough }
@@ -33,6 +34,10 @@ spec fn layers_for(campaign: Campaign, channel: Channel, crop: Crop, cut: Cut) -
   opaque
 
   claim result.size == campaign.master.layers.size
+  claim if used_layouts(campaign, channel, crop, cut).is_empty() {
+    result == campaign.master.layers
+  }
+
   claim every at, layer in result {
     layer == by_hand(campaign.master.layers[at], used_layouts(campaign, channel, crop, cut))
   }
@@ -139,6 +144,17 @@ spec fn is_ever_drawn(layer: Layer, master: Master) -> Bool {
   }
 }
 
+// Whether the version's layouts leave each linked claim somewhere in the master, or else hide it.
+spec fn loses_no_claim(campaign: Campaign, choice: Choice) -> Bool {
+  layouts = used_layouts(campaign, choice.channel, choice.crop, choice.cut)
+  every layer in campaign.master.layers {
+    if any link in campaign.links { link.claim_layer == layer.name } {
+      is_ever_drawn(by_hand(layer, layouts), campaign.master)
+        or is_hidden_by(changes_to(layer.name, layouts))
+    }
+  }
+}
+
 // Fails with a campaign.Mistake if the campaign's parts don't fit together.
 pub fn check_campaign(campaign: Campaign) -> Report {
   claim succeeds == is_valid(campaign)
@@ -170,7 +186,13 @@ pub fn check_campaign(campaign: Campaign) -> Report {
     }
   }
 
+  // Nor does one that a layout loses by a slip.
+  claim if succeeds {
+    every choice in all_choices(campaign) { loses_no_claim(campaign, choice) }
+  }
+
   campaign.validate()
+  proof versions_lose_no_claim(campaign, all_choices(campaign))
   versions = campaign.channels.flat_map(channel => check_channel(campaign, channel))
   proof lists_line_up(
     campaign,
@@ -244,4 +266,43 @@ fn check_version(campaign: Campaign, channel: Channel, crop: Crop, cut: Cut) -> 
   layouts = used.map(layout => layout.name)
   passes = notices.all(notice => notice.passes())
   VersionReport { channel: channel.name, crop: crop.name, cut: cut.name, layouts, passes, notices }
+}
+
+// A version's report is what it would get from a master that was written that way by hand.
+pub proof fn same_as_by_hand(
+  campaign: Campaign,
+  written: Campaign,
+  channel: Channel,
+  crop: Crop,
+  cut: Cut,
+) {
+  require written.layouts.is_empty(), written.links == campaign.links
+  require written.master.frame_rate == campaign.master.frame_rate
+  require written.master.layers == layers_for(campaign, channel, crop, cut)
+  claim if check_version(campaign, channel, crop, cut) returns report {
+    if check_version(written, channel, crop, cut) returns expected {
+      report.passes == expected.passes and report.notices == expected.notices
+    }
+  }
+
+  prove layers_for(written, channel, crop, cut) == layers_for(campaign, channel, crop, cut)
+}
+
+// A layout never affects a version that doesn't use it, wherever it is in the list.
+pub proof fn other_layouts_change_nothing(
+  campaign: Campaign,
+  fewer: Campaign,
+  at: Size,
+  channel: Channel,
+  crop: Crop,
+  cut: Cut,
+) {
+  require at < campaign.layouts.size, not is_for(campaign.layouts[at], channel, crop, cut)
+  require fewer.layouts == campaign.layouts.without(at)
+  require fewer.master == campaign.master, fewer.links == campaign.links
+  claim if check_version(campaign, channel, crop, cut) returns report {
+    if check_version(fewer, channel, crop, cut) returns expected { report == expected }
+  }
+
+  prove used_layouts(campaign, channel, crop, cut) == used_layouts(fewer, channel, crop, cut)
 }

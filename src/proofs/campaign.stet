@@ -27,3 +27,22 @@ internal proof fn notice_has_its_pace(
 
   prove [channel][0] == channel
 }
+
+internal proof fn claim_is_shown(
+  campaign: Campaign,
+  channel: Channel,
+  crop: Crop,
+  cut: Cut,
+  layer: Layer,
+) {
+  require is_valid(campaign), has_version(campaign, channel, crop, cut)
+  require campaign.master.layers.has(layer)
+
+  spec layouts = used_layouts(campaign, channel, crop, cut)
+  claim is_hidden_by(changes_to(layer.name, layouts))
+    or is_valid_layer(campaign, by_hand(layer, layouts))
+
+  prove has_valid_versions(campaign, channel)
+  prove is_valid_version(campaign, channel, layouts)
+  prove by_hand(layer, layouts) == draft_of(layer, changes_to(layer.name, layouts)).as_written()
+}

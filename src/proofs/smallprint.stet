@@ -70,3 +70,29 @@ proof fn notices_suit_scripts(campaign: Campaign, version: VersionReport, choice
     )
   }
 }
+
+proof fn versions_lose_no_claim(campaign: Campaign, choices: [Choice]) {
+  require is_valid(campaign)
+  require every choice in choices {
+    has_version(campaign, choice.channel, choice.crop, choice.cut)
+  }
+
+  claim every choice in choices { loses_no_claim(campaign, choice) } by {
+    version_loses_no_claim(campaign, choice)
+  }
+}
+
+proof fn version_loses_no_claim(campaign: Campaign, choice: Choice) {
+  require is_valid(campaign), has_version(campaign, choice.channel, choice.crop, choice.cut)
+  claim loses_no_claim(campaign, choice)
+
+  spec layouts = used_layouts(campaign, choice.channel, choice.crop, choice.cut)
+  prove every layer in campaign.master.layers {
+    if any link in campaign.links { link.claim_layer == layer.name } {
+      is_ever_drawn(by_hand(layer, layouts), campaign.master)
+        or is_hidden_by(changes_to(layer.name, layouts))
+    }
+  } by {
+    claim_is_shown(campaign, choice.channel, choice.crop, choice.cut, layer)
+  }
+}
