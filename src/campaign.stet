@@ -252,20 +252,22 @@ pub fn Campaign.validate(self) fails Mistake {
   refuse_duplicates(:cut, @cuts.map(cut => cut.name))
   refuse_duplicates(:channel, @channels.map(channel => channel.name))
   refuse_duplicates(:layout, @layouts.map(layout => layout.name))
-  prove @master.layers.all_distinct(layer => layer.name)
-  prove @crops.all_distinct(crop => crop.name)
-  prove @cuts.all_distinct(cut => cut.name)
-  prove @channels.all_distinct(channel => channel.name)
-  prove @layouts.all_distinct(layout => layout.name)
 
   for link in @links { @validate_link(link) }
-  prove every link in @links { is_valid_link(self, link) }
   for channel in @channels { @validate_channel(channel) }
   for crop in @crops { @validate_crop(crop) }
   for cut in @cuts { @validate_cut(cut) }
   for layer in @master.layers { @validate_layer(layer) }
   for layout in @layouts { @validate_layout(layout) }
   for channel in @channels { @validate_versions(channel) }
+
+  // These take `is_valid` a part at a time. Without them, the search gets stuck.
+  prove @master.layers.all_distinct(layer => layer.name)
+  prove @crops.all_distinct(crop => crop.name)
+  prove @cuts.all_distinct(cut => cut.name)
+  prove @channels.all_distinct(channel => channel.name)
+  prove @layouts.all_distinct(layout => layout.name)
+  prove every link in @links { is_valid_link(self, link) }
   prove every channel in @channels { is_valid_channel(self, channel) }
   prove every crop in @crops { is_valid_crop(self, crop) }
   prove every cut in @cuts { is_valid_cut(self, cut) }

@@ -111,12 +111,7 @@ pub fn Draft.new(take layer: Layer, changes: [Change]) -> Draft {
   claim result == draft_of(old layer, changes)
 
   var draft = Draft { first: layer.first, last: layer.last, is_hidden: false, layer }
-  for at, change in changes {
-    invariant draft == draft_of(old layer, changes[..at])
-
-    draft.apply(change)
-  }
-
+  for change in changes { draft.apply(change) }
   draft
 }
 

@@ -261,7 +261,6 @@ fn check_version(campaign: Campaign, channel: Channel, crop: Crop, cut: Cut) -> 
     lay_out(campaign.master.layers, used)
   }
 
-  prove layers == layers_for(campaign, channel, crop, cut)
   notices = check_links(make_version(campaign, layers, channel, crop, cut), campaign.links)
   layouts = used.map(layout => layout.name)
   passes = notices.all(notice => notice.passes())
@@ -284,8 +283,6 @@ pub proof fn same_as_by_hand(
       report.passes == expected.passes and report.notices == expected.notices
     }
   }
-
-  prove layers_for(written, channel, crop, cut) == layers_for(campaign, channel, crop, cut)
 }
 
 // A layout never affects a version that doesn't use it, wherever it is in the list.

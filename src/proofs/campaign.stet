@@ -42,7 +42,5 @@ internal proof fn claim_is_shown(
   claim is_hidden_by(changes_to(layer.name, layouts))
     or is_valid_layer(campaign, by_hand(layer, layouts))
 
-  prove has_valid_versions(campaign, channel)
   prove is_valid_version(campaign, channel, layouts)
-  prove by_hand(layer, layouts) == draft_of(layer, changes_to(layer.name, layouts)).as_written()
 }
