@@ -33,6 +33,7 @@ Frames count from 0, and a range includes both `first` and `last`. Positions are
 | `crops` | each has `name`, `x`, `y`, `width` and `height`, inside the master |
 | `cuts` | each has `name` and `segments`, which are ranges of the master's frames |
 | `channels` | each has `name`, `limits`, `reading_time`, and the names of its `crops` and `cuts` (all of them) |
+| `layouts`? | changes to the layers for some of the versions (see [Layouts](#layouts)) |
 
 Keyframes replace the layer's own value, and hold before the first and after the last. An easing leads to the next keyframe, and is `linear`, `hold`, `ease_in` or `ease_out` (quadratic), or `ease_in_out` (smoothstep).
 
@@ -54,7 +55,7 @@ Each of a channel's cuts, in each of its crops, is one version. If any part of a
 
 Numbers are exact, with up to three decimal places, and between keyframes a layer's opacity and each of its four edges are rounded to the same. So that the arithmetic stays exact, pixels, frames, seconds and paces go up to 1,000,000, `frame_rate` to 1,000 and `max_speed` to 10,000.
 
-A campaign is refused, and gets no report, if it has:
+A campaign is refused, and gets no report, if it has any of these before its layouts are applied:
 
 - Unknown fields, unknown or repeated names, or a crop or cut that no channel runs.
 - A notice whose text is blank or taller than its box.
@@ -62,6 +63,47 @@ A campaign is refused, and gets no report, if it has:
 - A linked claim that's never in the master's picture. Any part of it on any one frame is enough, however faint, and even if it's covered, but touching the edge from outside isn't. A claim that only your crops or cuts leave out is accepted, and a notice that's never shown gets a failing report.
 
 Layers are upright rectangles, so give a rotated one its bounding box. Color and contrast aren't checked. Nothing checks whether the whole text fits its box, only that the box is as tall as one line.
+
+## Layouts
+
+A layout changes the master's layers for some versions only. Without its layouts, [this campaign](examples/layouts.json) passes in just one version of four: the tall crop cuts off the terms, and they come in too late for the 6s cut. One layout rewraps them for the tall crop, and another brings them in at once, with no slide, for the short cut:
+
+```json
+"layouts": [
+  {"name": "narrow", "crops": ["tall"], "layers": [
+    {"name": "terms", "x": 680, "width": 560, "height": 150, "text": {"height": 30}}]},
+  {"name": "early", "cuts": ["6s"], "layers": [{"name": "terms", "first": 0, "y": 900}]}
+]
+```
+
+Now [all four pass](examples/layouts.txt), and each line ends with the layouts that its version used. In JSON and in the library, they're the version's `layouts`, which may be empty.
+
+    PASS social / tall / 6s (with narrow, early)
+      terms (for offer): takes 100 frames, readable for 150 (0-149)
+
+| Part | Fields |
+|-|-|
+| a layout | `name`, the names of its `channels`, `crops` and `cuts` (all of them), and `layers`, a list of changes |
+| a change | a layer's `name`, and any of `x`, `y`, `width`, `height`, `opacity`, `first`, `last`, `text`, `keyframes` and `hidden` |
+
+A version uses every layout that includes its channel, its crop and its cut. Layouts create no versions, and their pixels and frames are the master's.
+
+- A version starts from the master, and applies its layouts in the list's order, so the later one wins. Whatever a change leaves out stays as it was, and so do the layers' order and the links.
+- A plain value, such as `y`, also drops that property's earlier keyframes.
+- `keyframes` replaces only the properties that it lists, and an empty list drops one's keyframes. Keyframes beat a plain value that's beside them.
+- `text` may give `content`, `height` or both. Reading time follows the version's own text. The letters' height is for the plain `width` and `height` that the layouts leave, and keyframes scale it from there.
+- `"hidden": true` means that the layer is never shown, until a later layout says `false`. It covers nothing and keeps no claim, and a hidden notice that's required fails as not shown.
+
+A campaign is also refused if it has:
+
+- Two layouts of one name, a layout that no version uses, or an unknown field or name in one.
+- A layer that's changed twice in one layout, or `text` for a layer that has none.
+- A change that gives a linked notice a plain `width` or `height` without the letters' `height`, since you may have either shrunk or rewrapped them.
+- A version that its layouts leave with any of these. The message begins with the version, and it makes no difference if the notice is hidden or isn't required there.
+  - A layer whose `last` is before its `first`.
+  - A linked notice that's blank, or whose letters are taller than its box.
+  - A linked notice that needs `characters_per_minute`, where that version's own channel has none.
+  - A linked claim that isn't hidden, and is never in the master's picture.
 
 ## The library
 
@@ -87,13 +129,14 @@ A `Campaign` is plain data, so you can also build one in code. The library reads
 
 These are proved of `check_campaign`, for every call that ends in a report or a refusal:
 
-- **Refusals.** A campaign is refused exactly when its parts don't fit together. In one that's accepted, names are unique, every link names real layers, every linked claim is in the master's picture on some frame, and every crop and cut is inside the master and in some version.
-- **Versions.** The report has each version once, in order, under its own names. Each is checked with the master's layers and frame rate, its own crop, its channel's rules, and every frame of every segment of its cut.
+- **Refusals.** A campaign is refused exactly when its parts don't fit together. In one that's accepted, names are unique, every link names real layers, every linked claim is in the master's picture on some frame, every crop and cut is inside the master and in some version, and every layout is used. No version's layouts leave a linked claim out of the master's picture on every frame, unless they hide it.
+- **Versions.** The report has each version once, in order, under its own names and those of the layouts that it uses. Each is checked with the layers that those layouts leave, the master's frame rate, its own crop, its channel's rules, and every frame of every segment of its cut.
+- **Layouts.** Each of a layer's values comes from the last change that gives it, or else from the master, and a plain value drops earlier keyframes. A hidden layer draws nothing. A version gets the same verdict and notices as from a master with those layers and no layouts. Taking away a layout that it doesn't use leaves its report the same, and with no layouts it has the master's own layers.
 - **Notices.** A version reports each notice that it requires once, from back to front, with just the kept claims that call for it.
 - **Keyframes.** On each frame, a layer's values come from the keyframes on either side, at the easing's share of the way. They hold at the ends, and never overshoot. Its opacity and its four edges are the nearest thousandths to those that the values give.
 - **Geometry.** Two boxes overlap exactly when they share some area. A notice is inside the crop, or clear of the margins, exactly when all of it is. It's large enough exactly when its letters reach the limit as scaled in each direction, and still enough exactly when all four corners keep to the speed limit.
 - **Frames.** A frame counts as readable exactly when the conditions on size, movement, opacity, cropping, margins and overlap all hold at once.
-- **Reading time.** It's the fewest whole frames that give the time the channel asks for, for the words and characters that are counted. Each word that the text is split into is counted, unless no visible character is found in it. A notice in which one of the eight scripts above is found is never timed by its words alone.
+- **Reading time.** It's the fewest whole frames that give the time the channel asks for, for the words and characters that are counted. Each word that the text is split into is counted, unless no visible character is found in it. A notice in which one of the eight scripts above is found, in the version's own text, is never timed by its words alone.
 - **Verdicts.** A notice passes exactly when one unbroken stretch of readable frames lasts that long, a version when all of its required notices pass, and a campaign when all of its versions do. However lax the channel, no version passes with a claim whose notice is never in the picture.
 - **Failures.** The stretch that's reported is the earliest of the longest. A failing notice's extra frames would make its longest stretch enough, and one fewer wouldn't. Its ranges give every fault and obstructing layer of every frame, and nothing else. Each range is whole, is listed once and in order, and has the master's frames that it plays. No layer outside the picture is named as in the way, and no notice is called moving on the frame when it enters the picture.
 
@@ -107,6 +150,6 @@ The proofs start at a `Campaign` and stop at a `Report`. These are only tested:
 - That memory doesn't grow with layers times frames, as the time does.
 - That another project can add and import the library.
 
-The tests also have examples on each side of each limit, compare 1,000 random campaigns with a slow, separate model, and run the longest master through the built program.
+The tests also have examples on each side of each limit, compare 1,000 random campaigns with a slow, separate model, both with layouts and without, and run the longest master through the built program.
 
 It isn't proved that a check never panics or runs out of memory. Numbers' ranges are checked as they're read, and any overflow or bad index that the compiler hasn't ruled out is checked at run time.
