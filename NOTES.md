@@ -1,7 +1,7 @@
 # Notes
 
 ## Open questions about the spec
-None.
+- With `during_claim`, does reading carry on over a gap in the claim, if the notice stays readable through it? The frames without the claim are to be skipped, which could mean that the stretches on either side join. For now they don't, because of rule 3, so a claim that blinks starts the reading again.
 
 ## Rules that must always hold
 1. A frame counts as readable only if my notice is large enough, still enough, opaque enough, inside the picture and uncovered, all at once.
@@ -14,9 +14,12 @@ None.
 8. A campaign whose linked claim is nowhere in the master never gets a report.
 9. Each version gets the verdict, frames and obstructing layers that it would get from a master written that way by hand. A layout never affects a version that doesn't use it.
 10. If layouts leave a linked claim nowhere in the master's picture, and I haven't marked it hidden, I never get a report.
+11. On a channel with `during_claim`, a frame without the claim never counts toward reading that claim's notice.
+12. One channel's `during_claim` never changes another channel's answers.
 
 ## Other rules
-- A notice may be read anywhere in the version. It needn't be on screen at the same time as its claim.
+- Without `during_claim`, a notice may be read anywhere in the version. It needn't be on screen at the same time as its claim.
+- With `during_claim`, movement is still measured from the cut's previous frame, even if that frame is skipped. So a notice that jumps as its claim appears is moving on that frame.
 - A claim that the crop removes entirely isn't kept. Any part of it inside the crop keeps it, even for one frame, however faint, and even if it's covered.
 - A splice doesn't break reading if the notice stays in place. A jump at a splice is movement.
 - Each notice is timed alone, even if another is on screen with it.
@@ -31,8 +34,8 @@ None.
 - Control characters, the braille blank and those that Unicode calls ignorable, such as a zero-width space or a soft hyphen, aren't visible, so they aren't counted. A notice that has nothing else is blank. Of these, only control characters separate words.
 - A character's script is the one that Unicode gives it. So signs that several scripts share, such as 。, ー and ฿, don't call for `characters_per_minute`.
 - A notice takes at least one frame to read.
-- A notice that several claims share is timed and reported once.
-- A notice that's readable throughout a cut that's too short gets its extra frames, and no failing range.
+- A notice that several claims share is timed and reported once, or with `during_claim` once for each kept claim, and once more if a link has no claim. Those entries follow the order of the links, and a repeated link adds none.
+- A notice that's readable throughout a cut that's too short, or with `during_claim` throughout a claim that's too short, gets its extra frames, and no failing range.
 - A field that's given twice is refused.
 - A cut may reorder or repeat the master's frames.
 - A layer's frames and keyframes may run past the end of the master.
