@@ -1,5 +1,6 @@
 // Gathers a notice's faults into ranges of frames.
 import ./cut { are_master_spans, master_spans }
+import ./entry { Entry, is_judged, judged_frames }
 import ./span { Span }
 import ./units { Frame }
 import ./version { Fault, Version, has_fault }
@@ -7,28 +8,33 @@ import ./version { Fault, Version, has_fault }
 // A range of the cut's frames that share a fault, and where to find those frames in the master.
 pub data Failure { fault: Fault, frames: Span, master_frames: List<Span> }
 
+// A frame that's skipped has no faults.
+spec fn counts_against(version: Version, entry: Entry, position: Size, fault: Fault) -> Bool {
+  is_judged(version, entry, position) and has_fault(version, entry.notice, position, fault)
+}
+
 // Whether the fault holds on all of the failure's frames and on neither of those beside them, and
 // the master's frames are the ones behind them.
-spec fn is_true_failure(version: Version, notice: Size, failure: Failure) -> Bool {
+spec fn is_true_failure(version: Version, entry: Entry, failure: Failure) -> Bool {
   Span { first, last } = failure.frames
   are_master_spans(failure.master_frames, version.timeline, failure.frames)
-    and (every position in first..=last { has_fault(version, notice, position, failure.fault) })
-    and (first == 0 or not has_fault(version, notice, first - 1, failure.fault))
+    and (every position in first..=last { counts_against(version, entry, position, failure.fault) })
+    and (first == 0 or not counts_against(version, entry, first - 1, failure.fault))
     and (last + 1 == version.timeline.size
-      or not has_fault(version, notice, last + 1, failure.fault))
+      or not counts_against(version, entry, last + 1, failure.fault))
 }
 
 spec fn mentions(failures: [Failure], position: Int, fault: Fault) -> Bool {
   any failure in failures { failure.fault == fault and failure.frames.has(position) }
 }
 
-// Whether the list has every fault of every frame, once, and nothing else.
-pub spec fn are_all_failures(version: Version, notice: Size, failures: [Failure]) -> Bool {
-  (every failure in failures { is_true_failure(version, notice, failure) })
+// Whether the list has every fault of every frame that's judged, once, and nothing else.
+pub spec fn are_all_failures(version: Version, entry: Entry, failures: [Failure]) -> Bool {
+  (every failure in failures { is_true_failure(version, entry, failure) })
     and failures.all_distinct(failure => (failure.fault, failure.frames.first))
     and every fault: Fault {
       every position in 0..version.timeline.size {
-        if has_fault(version, notice, position, fault) { mentions(failures, position, fault) }
+        if counts_against(version, entry, position, fault) { mentions(failures, position, fault) }
       }
     }
 }
@@ -37,26 +43,26 @@ pub spec fn are_in_order(failures: [Failure]) -> Bool {
   every at in 1..failures.size { failures[at - 1].frames.first <= failures[at].frames.first }
 }
 
-pub fn find_failures(version: Version, notice: Size) -> List<Failure> {
-  require notice < version.layers.size
-  claim are_all_failures(version, notice, result)
+pub fn find_failures(version: Version, entry: Entry) -> List<Failure> {
+  require entry.notice < version.layers.size
+  claim are_all_failures(version, entry, result)
   claim are_in_order(result)
 
-  spans_by_fault = gather_faults(version, notice)
+  spans_by_fault = gather_faults(version, entry)
   var failures = List<Failure>()
   for fault, spans in spans_by_fault {
-    invariant every failure in failures { is_true_failure(version, notice, failure) }
+    invariant every failure in failures { is_true_failure(version, entry, failure) }
     invariant every failure in failures { not _rest.has(failure.fault) }
     invariant failures.all_distinct(failure => (failure.fault, failure.frames.first))
     invariant every done: Fault {
       every position in 0..version.timeline.size {
-        if has_fault(version, notice, position, done) and not _rest.has(done) {
+        if counts_against(version, entry, position, done) and not _rest.has(done) {
           mentions(failures, position, done)
         }
       }
     }
 
-    failures.append(failures_with(version, notice, fault, spans))
+    failures.append(failures_with(version, entry, fault, spans))
   }
 
   failures.sort_by(failure => failure.frames.first)
@@ -87,26 +93,28 @@ spec fn are_all_apart(spans_by_fault: FaultSpans, end: Int) -> Bool {
   }
 }
 
-fn gather_faults(version: Version, notice: Size) -> FaultSpans {
-  require notice < version.layers.size
+fn gather_faults(version: Version, entry: Entry) -> FaultSpans {
+  require entry.notice < version.layers.size
   claim are_all_apart(result, version.timeline.size)
   claim every fault: Fault {
     every at in 0..version.timeline.size {
-      is_recorded(result, at, fault) == has_fault(version, notice, at, fault)
+      is_recorded(result, at, fault) == counts_against(version, entry, at, fault)
     }
   }
 
+  judged = judged_frames(version, entry)
   var spans_by_fault = Map<Fault, List<Span>>()
   for position in 0..version.timeline.size {
     // The ranges hold just the faults of the frames so far.
     invariant every fault: Fault {
       every at in 0..version.timeline.size {
         is_recorded(spans_by_fault, at, fault)
-          == (at < position and has_fault(version, notice, at, fault))
+          == (at < position and counts_against(version, entry, at, fault))
       }
     }
 
-    record_faults(edit spans_by_fault, version.faults(notice, position), position)
+    if not judged[position] { continue }
+    record_faults(edit spans_by_fault, version.faults(entry.notice, position), position)
   }
 
   spans_by_fault
@@ -151,14 +159,14 @@ fn add_frame(edit spans: List<Span>, position: Frame) {
   }
 }
 
-fn failures_with(version: Version, notice: Size, fault: Fault, spans: [Span]) -> List<Failure> {
-  proved require notice < version.layers.size and are_apart(spans, version.timeline.size)
+fn failures_with(version: Version, entry: Entry, fault: Fault, spans: [Span]) -> List<Failure> {
+  proved require entry.notice < version.layers.size and are_apart(spans, version.timeline.size)
   proved require every at in 0..version.timeline.size {
-    include(spans, at) == has_fault(version, notice, at, fault)
+    include(spans, at) == counts_against(version, entry, at, fault)
   }
 
   claim every failure in result {
-    failure.fault == fault and is_true_failure(version, notice, failure)
+    failure.fault == fault and is_true_failure(version, entry, failure)
   }
 
   claim result.all_distinct(failure => failure.frames.first)

@@ -1,5 +1,6 @@
 // Links from claims to their notices, which decide the notices that a version has to show.
 import json { Json }
+import ./entry { Entry }
 import ./notice { NoticeReport, can_be_read, check_notice }
 import ./version { Version }
 
@@ -24,7 +25,7 @@ spec fn is_required(version: Version, links: [Link], notice: Int) -> Bool {
 pub spec fn keeps_its_notices(version: Version, links: [Link]) -> Bool {
   opaque
   every notice in 0..version.layers.size {
-    if is_required(version, links, notice) { can_be_read(version, notice) }
+    if is_required(version, links, notice) { can_be_read(version, Entry { notice }) }
   }
 }
 
@@ -46,7 +47,7 @@ spec fn names_its_claims(report: NoticeReport, version: Version, links: [Link]) 
 pub spec fn are_its_reports(reports: [NoticeReport], version: Version, links: [Link]) -> Bool {
   required = required_notices(version, links, version.layers.size)
   reports.size == required.size
-    and (every at, report in reports { report.describes(version, required[at]) })
+    and (every at, report in reports { report.describes(version, Entry { notice: required[at] }) })
     and every report in reports { names_its_claims(report, version, links) }
 }
 
@@ -83,7 +84,7 @@ pub fn check_links(version: Version, links: [Link]) -> List<NoticeReport> {
   for index, layer in version.layers {
     invariant reports.size == required_notices(version, links, index).size
     invariant every at, report in reports {
-      report.describes(version, required_notices(version, links, index)[at])
+      report.describes(version, Entry { notice: required_notices(version, links, index)[at] })
     }
 
     invariant every report in reports { names_its_claims(report, version, links) }
@@ -91,7 +92,7 @@ pub fn check_links(version: Version, links: [Link]) -> List<NoticeReport> {
     reasons = applying.filter(link => link.notice == layer.name)
     prove reasons.is_empty() != is_required(version, links, index)
     if reasons.is_empty() { continue }
-    checked = check_notice(version, index, claim_names(reasons))
+    checked = check_notice(version, Entry { notice: index }, claim_names(reasons))
     prove every link in links {
       reasons.has(link) == (link.notice == layer.name and applies(link, version))
     }

@@ -1,5 +1,6 @@
 // Steps through a version's frames, and says whether one notice can be read for long enough.
 import json { Json }
+import ./entry { Entry, is_judged, judged_frames }
 import ./failure { Failure, are_all_failures, are_in_order, find_failures }
 import ./reading { TextSize, is_long_enough }
 import ./span { Span, is_run, longest_run }
@@ -24,9 +25,10 @@ pub fn NoticeReport.readable_frames(self) -> Int {
   @longest_readable?.size() else 0
 }
 
-spec fn is_readable_throughout(version: Version, notice: Size, span: Span) -> Bool {
-  span.last < version.timeline.size
-    and every position in span.first..=span.last { is_readable(version, notice, position) }
+spec fn is_readable_throughout(version: Version, entry: Entry, span: Span) -> Bool {
+  span.last < version.timeline.size and every position in span.first..=span.last {
+    is_judged(version, entry, position) and is_readable(version, entry.notice, position)
+  }
 }
 
 spec fn is_enough_time(version: Version, notice: Size, frames: Int) -> Bool {
@@ -40,20 +42,21 @@ spec fn is_enough_time(version: Version, notice: Size, frames: Int) -> Bool {
 }
 
 // Whether one unbroken stretch of readable frames lasts for the notice's whole reading time.
-pub spec fn can_be_read(version: Version, notice: Size) -> Bool {
+pub spec fn can_be_read(version: Version, entry: Entry) -> Bool {
   any span: Span {
-    is_readable_throughout(version, notice, span) and is_enough_time(version, notice, span.size())
+    is_readable_throughout(version, entry, span)
+      and is_enough_time(version, entry.notice, span.size())
   }
 }
 
-spec fn gives_longest_stretch(report: NoticeReport, version: Version, notice: Size) -> Bool {
+spec fn gives_longest_stretch(report: NoticeReport, version: Version, entry: Entry) -> Bool {
   if report.longest_readable is some(longest)
-      and not is_readable_throughout(version, notice, longest) {
+      and not is_readable_throughout(version, entry, longest) {
     return false
   }
 
   every span: Span {
-    if is_readable_throughout(version, notice, span) {
+    if is_readable_throughout(version, entry, span) {
       report.longest_readable is some(best)
         and span.size() <= report.readable_frames()
         and (span.size() < report.readable_frames() or best.first <= span.first)
@@ -67,52 +70,58 @@ spec fn is_just_enough(version: Version, notice: Size, frames: Int) -> Bool {
 }
 
 // Whether all that the report says about this notice is right. Its `claims` depend on the links.
-internal spec fn NoticeReport.describes(self, version: Version, notice: Size) -> Bool {
+internal spec fn NoticeReport.describes(self, version: Version, entry: Entry) -> Bool {
   opaque
-  @notice == version.layers[notice].name
-    and is_just_enough(version, notice, @required_frames)
-    and gives_longest_stretch(self, version, notice)
-    and is_enough_time(version, notice, @readable_frames() + @extra_frames)
-    and @passes() == can_be_read(version, notice)
+  @notice == version.layers[entry.notice].name
+    and is_just_enough(version, entry.notice, @required_frames)
+    and gives_longest_stretch(self, version, entry)
+    and is_enough_time(version, entry.notice, @readable_frames() + @extra_frames)
+    and @passes() == can_be_read(version, entry)
     and if @passes() {
       @extra_frames == 0 and @failures.is_empty()
     } else {
-      is_just_enough(version, notice, @readable_frames() + @extra_frames)
-        and are_all_failures(version, notice, @failures)
+      is_just_enough(version, entry.notice, @readable_frames() + @extra_frames)
+        and are_all_failures(version, entry, @failures)
         and are_in_order(@failures)
     }
 }
 
 // The notice has to be a layer that has text.
-pub fn check_notice(version: Version, notice: Size, take claims: List<Text>) -> NoticeReport {
-  require notice < version.layers.size
-  claim result.describes(version, notice) and result.claims == old claims
-  claim result.passes() == can_be_read(version, notice)
+pub fn check_notice(version: Version, entry: Entry, take claims: List<Text>) -> NoticeReport {
+  require entry.notice < version.layers.size
+  claim result.describes(version, entry) and result.claims == old claims
+  claim result.passes() == can_be_read(version, entry)
   claim if result.passes() {
-    any frame in version.timeline { version.layers[notice].shows_in(version.picture, frame) }
+    any frame in version.timeline {
+      version.layers[entry.notice].shows_in(version.picture, frame)
+    }
   }
 
-  required = required_frames(version, notice)
-  readable = List.filled_by(version.timeline.size, at => version.faults(notice, at).is_empty())
+  required = required_frames(version, entry.notice)
+  judged = judged_frames(version, entry)
+  readable = List.filled_by(
+    version.timeline.size,
+    at => judged[at] and version.faults(entry.notice, at).is_empty(),
+  )
   prove every span: Span {
-    is_run(readable, span) == is_readable_throughout(version, notice, span)
+    is_run(readable, span) == is_readable_throughout(version, entry, span)
   }
 
   longest = longest_run(readable)
   prove if longest is some(span) {
-    is_readable(version, notice, span.first)
-      and version.layers[notice].shows_in(version.picture, version.timeline[span.first])
+    is_readable(version, entry.notice, span.first)
+      and version.layers[entry.notice].shows_in(version.picture, version.timeline[span.first])
   }
 
   extra_frames = max(required - (longest?.size() else 0), 0)
 
   NoticeReport {
-    notice: version.layers[notice].name,
+    notice: version.layers[entry.notice].name,
     claims,
     required_frames: required,
     longest_readable: longest,
     extra_frames,
-    failures: if extra_frames == 0 { [] } else { find_failures(version, notice) },
+    failures: if extra_frames == 0 { [] } else { find_failures(version, entry) },
   }
 }
 

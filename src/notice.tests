@@ -1,7 +1,8 @@
 import tasks
 import ./cut { Timeline }
-import ./layer { Layer }
-import ./samples { logo, terms, version_of }
+import ./layer { Keyframes, Layer }
+import ./samples { logo, offer, terms, version_of }
+import ./track { Keyframe }
 import ./version { Fault, Obstruction }
 
 const ten_frames: Timeline = [0, 1, 2, 3, 4, 5, 6, 7, 8, 9]
@@ -9,7 +10,7 @@ const under_logo: Fault = :covered(Obstruction { layer: "logo" })
 
 // The notice is the first layer. The sample terms take 4 frames to read.
 fn report_on(layers: [Layer], timeline: Timeline = ten_frames) -> NoticeReport {
-  check_notice(version_of(layers, timeline), 0, [])
+  check_notice(version_of(layers, timeline), Entry { notice: 0 }, [])
 }
 
 fn NoticeReport.ranges(self) -> List<(Fault, Int, Int)> {
@@ -56,6 +57,43 @@ test "reading carries on over a splice, and a failure names the master's frames"
       master_frames: [Span { first: 1, last: 1 }, Span { first: 8, last: 9 }],
     },
   ]
+}
+
+fn during_offer(layers: [Layer], timeline: Timeline = ten_frames) -> NoticeReport {
+  check_notice(version_of(layers, timeline), Entry { notice: 0, during: "offer" }, ["offer"])
+}
+
+test "frames without the claim aren't timed, and are in no failing range" {
+  report = during_offer([
+    Layer { ..terms, first: 3 },
+    Layer { ..offer, first: 2, last: 5 },
+    Layer { ..logo, first: 9 },
+  ])
+  expect report.longest_readable == Span { first: 3, last: 5 }
+  expect report.extra_frames == 1 and report.ranges() == [(:absent, 2, 2)]
+}
+
+test "a faint, covered or mostly cropped claim is in the picture, and one at the edge isn't" {
+  expect during_offer([terms, Layer { ..offer, opacity: 0.001 }]).passes()
+  expect during_offer([terms, offer, Layer { ..offer, name: "lid" }]).passes()
+  expect during_offer([terms, Layer { ..offer, x: 99.999 }]).passes()
+  expect during_offer([terms, Layer { ..offer, x: 100 }]).longest_readable is none
+}
+
+test "a gap in the claim breaks a readable stretch, and splits a failing range" {
+  brief = Layer { ..offer, last: 2 }
+  with_gap: Timeline = [0, 1, 2, 3, 0, 1, 2]
+  report = during_offer([terms, brief], with_gap)
+  expect report.longest_readable == Span { first: 0, last: 2 }
+  expect report.extra_frames == 1 and report.ranges() == []
+  expect during_offer([terms, brief, logo], with_gap).ranges()
+    == [(under_logo, 0, 2), (under_logo, 4, 6)]
+}
+
+test "a notice that jumps as its claim appears is moving on that frame" {
+  jump = Keyframes { x: [Keyframe { frame: 5, value: 20 }, Keyframe { frame: 6, value: 30 }] }
+  report = during_offer([Layer { ..terms, keyframes: jump }, Layer { ..offer, first: 6 }])
+  expect report.extra_frames == 1 and report.ranges() == [(:moving, 6, 6)]
 }
 
 // Each speck covers the notice for one frame, and the notice goes when the last of them does.
