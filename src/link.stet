@@ -22,33 +22,75 @@ spec fn is_required(version: Version, links: [Link], notice: Int) -> Bool {
   any link in links { link.notice == layer.name and applies(link, version) }
 }
 
+// The claim on whose frames the link's notice is judged, or none for the whole cut.
+spec fn judged_during(link: Link, version: Version) -> Text? {
+  if version.reading_time.during_claim { link.claim_layer } else { none }
+}
+
 pub spec fn keeps_its_notices(version: Version, links: [Link]) -> Bool {
   opaque
-  every notice in 0..version.layers.size {
-    if is_required(version, links, notice) { can_be_read(version, Entry { notice }) }
-  }
-}
-
-// The indexes of the required notices among the first `end` layers, from back to front.
-spec fn required_notices(version: Version, links: [Link], end: Int) -> List<Int> {
-  range_list(0, end).filter(notice => is_required(version, links, notice))
-}
-
-// Whether the report names each kept claim that calls for its notice, once, and no other.
-spec fn names_its_claims(report: NoticeReport, version: Version, links: [Link]) -> Bool {
-  report.claims.all_distinct(name => name) and every name: Text {
-    report.claims.has(name) == any link in links {
-      link.claim_layer == name and link.notice == report.notice and applies(link, version)
+  every notice, layer in version.layers {
+    every link in links {
+      if link.notice == layer.name and applies(link, version) {
+        can_be_read(version, Entry { notice, during: judged_during(link, version) })
+      }
     }
   }
 }
 
-// Whether there's one report for each required notice, in order, and all that it says is right.
+// Each link where it first appears.
+spec fn first_of_each(links: [Link]) -> List<Link> {
+  claim every link: Link { result.has(link) == links.has(link) }
+
+  final = links.last() else return []
+  earlier = links[..links.size - 1]
+  if earlier.has(final) { first_of_each(earlier) } else { first_of_each(earlier) + [final] }
+}
+
+spec fn entries_of(version: Version, links: [Link], notice: Int) -> List<Entry> {
+  if not is_required(version, links, notice) { return [] }
+  if not version.reading_time.during_claim { return [Entry { notice }] }
+  name = version.layers[notice].name
+  reasons = links.filter(link => applies(link, version)).filter(link => link.notice == name)
+  first_of_each(reasons).map(link => Entry { notice, during: link.claim_layer })
+}
+
+// The entries of the required notices among the first `end` layers, from back to front.
+spec fn required_entries(version: Version, links: [Link], end: Int) -> List<Entry> {
+  range_list(0, end).flat_map(notice => entries_of(version, links, notice))
+}
+
+// Whether the report names each kept claim that calls for its entry, once, and no other.
+spec fn names_its_claims(
+  report: NoticeReport,
+  version: Version,
+  links: [Link],
+  entry: Entry,
+) -> Bool {
+  report.claims.all_distinct(name => name) and every name: Text {
+    report.claims.has(name) == any link in links {
+      link.claim_layer == name
+        and link.notice == report.notice
+        and applies(link, version)
+        and judged_during(link, version) == entry.during
+    }
+  }
+}
+
+spec fn describe_each(
+  reports: [NoticeReport],
+  version: Version,
+  links: [Link],
+  entries: [Entry],
+) -> Bool {
+  reports.size == entries.size and every at, report in reports {
+    report.describes(version, entries[at]) and names_its_claims(report, version, links, entries[at])
+  }
+}
+
+// Whether there's one report for each required entry, in order, and all that it says is right.
 pub spec fn are_its_reports(reports: [NoticeReport], version: Version, links: [Link]) -> Bool {
-  required = required_notices(version, links, version.layers.size)
-  reports.size == required.size
-    and (every at, report in reports { report.describes(version, Entry { notice: required[at] }) })
-    and every report in reports { names_its_claims(report, version, links) }
+  describe_each(reports, version, links, required_entries(version, links, version.layers.size))
 }
 
 fn Link.applies_to(self, version: Version) -> Bool {
@@ -65,7 +107,7 @@ fn Link.applies_to(self, version: Version) -> Bool {
   false
 }
 
-// Checks each notice that the version requires, once, from back to front.
+// Checks each notice that the version requires, from back to front.
 pub fn check_links(version: Version, links: [Link]) -> List<NoticeReport> {
   claim are_its_reports(result, version, links)
   claim result.all(report => report.passes()) == keeps_its_notices(version, links)
@@ -82,27 +124,35 @@ pub fn check_links(version: Version, links: [Link]) -> List<NoticeReport> {
   applying = links.filter(link => link.applies_to(version))
   var reports = List<NoticeReport>()
   for index, layer in version.layers {
-    invariant reports.size == required_notices(version, links, index).size
-    invariant every at, report in reports {
-      report.describes(version, Entry { notice: required_notices(version, links, index)[at] })
-    }
-
-    invariant every report in reports { names_its_claims(report, version, links) }
+    invariant describe_each(reports, version, links, required_entries(version, links, index))
 
     reasons = applying.filter(link => link.notice == layer.name)
     prove reasons.is_empty() != is_required(version, links, index)
     if reasons.is_empty() { continue }
-    checked = check_notice(version, Entry { notice: index }, claim_names(reasons))
-    prove every link in links {
-      reasons.has(link) == (link.notice == layer.name and applies(link, version))
-    }
-
-    prove every link in reasons { links.has(link) }
-    prove names_its_claims(checked, version, links)
-    reports.push(checked)
+    reports.append(check_entries(version, index, reasons))
   }
 
   reports
+}
+
+// Checks one notice for the links that require it: all at once, or else during each one's claim.
+fn check_entries(version: Version, notice: Size, reasons: [Link]) -> List<NoticeReport> {
+  if not version.reading_time.during_claim {
+    return [check_notice(version, Entry { notice }, claim_names(reasons))]
+  }
+
+  without_repeats(reasons)
+    .map(link => check_notice(version, Entry { notice, during: link.claim_layer }, claim_names([
+      link,
+    ])))
+}
+
+fn without_repeats(links: [Link]) -> List<Link> {
+  claim result == first_of_each(links)
+
+  var distinct = List<Link>()
+  for link in links { distinct.push_unique(link) }
+  distinct
 }
 
 fn claim_names(links: [Link]) -> List<Text> {

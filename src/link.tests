@@ -56,6 +56,28 @@ test "a shared notice is reported once, with the claims that were kept" {
   expect report.claims == ["offer", "price"]
 }
 
+test "entries during claims go from back to front, and then by the links that apply" {
+  layers = [
+    terms,
+    Layer { ..terms, name: "rate", y: 50 },
+    offer,
+    Layer { ..offer, name: "price" },
+    Layer { ..offer, name: "gift", first: 5 },
+  ]
+  links = [
+    Link { claim_layer: "offer", notice: "rate" },
+    Link { claim_layer: "price", notice: "terms" },
+    Link { notice: "terms" },
+    Link { claim_layer: "gift", notice: "terms" },
+    offer_needs_terms,
+    Link { notice: "terms" },
+  ]
+  var version = version_of(layers, [0])
+  version.reading_time.during_claim = true
+  expect check_links(version, links).map(report => "{report.notice}/{report.claims.join(",")}")
+    == ["terms/price", "terms/", "terms/offer", "rate/offer"]
+}
+
 type Role = obstruction | claim_layer | notice
 
 // A byte for each layer on each frame would be 5 MB.

@@ -3,12 +3,15 @@ import server/scenarios { CommandResult, run_command, start_command }
 import ./campaign { Channel }
 import ./layer { Layer, Lettering }
 import ./layout { Layout }
-import ./samples { broadband_json, layouts_json, tv_spot, tv_spot_with, with_extra }
+import ./samples {
+  broadband_json, during_claim_json, layouts_json, tv_spot, tv_spot_with, with_extra,
+}
 import ./span { Span }
 import ./units { max_frames }
 
 const broadband_report: [u8] = embed "../examples/broadband.txt"
 const layouts_report: [u8] = embed "../examples/layouts.txt"
+const during_claim_report: [u8] = embed "../examples/during_claim.txt"
 
 fn with_tool(scene: fn()) {
   scenarios.run(main, autostart: false, files: [("ad.json", broadband_json.utf8_lossy())], scene)
@@ -43,7 +46,8 @@ test "the report as JSON" with scenarios {
     outcome = run_command("--json ad.json")
     expect outcome.exit_code == 1
     expect json.parse(outcome.stdout).at("versions").item(1).json()
-      == `{"channel":"tv","crop":"wide","cut":"6s","layouts":[],"passes":false,"notices":[`
+      == `{"channel":"tv","crop":"wide","cut":"6s","layouts":[],"during_claim":false,`
+        + `"passes":false,"notices":[`
         + `{"notice":"terms","claims":["offer"],"required_frames":88,`
         + `"longest_readable":{"first":50,"last":94},"extra_frames":43,"failures":[`
         + `{"fault":{"kind":"absent"},`
@@ -252,5 +256,32 @@ test "a version that its layouts leave unfit is refused by name" with scenarios 
   )
   with_tool(() => {
     expect run_on(with_extra(changes)) == refusal("in social / tall / 15s, {message}")
+  })
+}
+
+// Runs the command on the example in which tv has `during_claim`, with this as its value.
+fn run_during_claim(value: Str, flags: Str = "") -> CommandResult {
+  run_command(flags, input: during_claim_json.utf8_lossy().replace("true", value))
+}
+
+test "a channel can ask for the notice during its claim" with scenarios {
+  with_tool(() => {
+    expect run_during_claim("true")
+      == CommandResult { exit_code: 1, stdout: during_claim_report.utf8_lossy() }
+
+    report = json.parse(run_during_claim("true", "--json").stdout)
+    expect List.filled_by(2, at => report.at("versions").item(at).at("during_claim").json())
+      == ["true", "false"]
+  })
+}
+
+test "during_claim may be false, and nothing but true or false" with scenarios {
+  with_tool(() => {
+    rest = "square / full\n  terms (for offer): takes 100 frames, readable for 125 (250-374)"
+    stdout = "PASS tv / {rest}\nPASS web / {rest}\n2 of 2 versions passed\n"
+    expect run_during_claim("false") == CommandResult { exit_code: 0, stdout }
+    expect run_during_claim(`"yes"`)
+      == refusal(`"channels[0].reading_time.during_claim": must be true or false`)
+    expect run_during_claim("null") == refusal(`"channels[0].reading_time.during_claim": is null`)
   })
 }

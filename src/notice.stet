@@ -8,7 +8,7 @@ import ./version { Version, is_readable }
 
 pub data NoticeReport {
   notice: Text,
-  claims: List<Text>,  // The claims in this version that call for the notice.
+  claims: List<Text>,  // The claims in this version that call for this entry.
   required_frames: Int,
   longest_readable: Span?,
   extra_frames: Int,  // How much longer `longest_readable` has to be. It's 0 if the notice passes.

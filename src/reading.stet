@@ -11,6 +11,7 @@ pub data ReadingTime {
   characters_per_minute: PerMinute? = none,  // For languages with no spaces between words.
   recognition_seconds: Seconds = 0,          // The time to spot the notice, before reading starts.
   min_seconds: Seconds = 0,
+  during_claim: Bool = false,  // Whether only frames that show the claim are judged.
 }
 
 pub ReadingTime is Json

@@ -51,6 +51,9 @@ pub fn with_extra(changes: Str) -> Campaign {
   campaign
 }
 
+// Its versions are tv's, which asks for the notice during its claim, and then web's.
+pub const during_claim_json: [u8] = embed "../examples/during_claim.json"
+
 // One version, which passes with no frame to spare. Its layers are the offer and then its terms.
 pub fn tv_spot() -> Campaign {
   source = `

@@ -23,6 +23,7 @@ pub data VersionReport {
   crop: Text,
   cut: Text,
   layouts: List<Text>,  // Those that this version uses, in order.
+  during_claim: Bool,   // Whether each claim has its own entry, judged on its frames.
   passes: Bool,
   notices: List<NoticeReport>,  // Just the notices that this version requires.
 }
@@ -115,6 +116,7 @@ spec fn VersionReport.describes(self, campaign: Campaign, choice: Choice) -> Boo
     and @cut == choice.cut.name
     and @layouts
       == used_layouts(campaign, choice.channel, choice.crop, choice.cut).map(layout => layout.name)
+    and @during_claim == choice.channel.reading_time.during_claim
     and @passes == keeps_its_notices(version, campaign.links)
     and are_its_reports(@notices, version, campaign.links)
 }
@@ -264,7 +266,15 @@ fn check_version(campaign: Campaign, channel: Channel, crop: Crop, cut: Cut) -> 
   notices = check_links(make_version(campaign, layers, channel, crop, cut), campaign.links)
   layouts = used.map(layout => layout.name)
   passes = notices.all(notice => notice.passes())
-  VersionReport { channel: channel.name, crop: crop.name, cut: cut.name, layouts, passes, notices }
+  VersionReport {
+    channel: channel.name,
+    crop: crop.name,
+    cut: cut.name,
+    layouts,
+    during_claim: channel.reading_time.during_claim,
+    passes,
+    notices,
+  }
 }
 
 // A version's report is what it would get from a master that was written that way by hand.

@@ -14,7 +14,7 @@ pub fn summarize(report: Report) -> Text {
     lines.push("{verdict} {version.channel} / {version.crop} / {version.cut}{layouts}")
     if version.notices.is_empty() { lines.push("  no notice is required") }
     for notice in version.notices {
-      lines.push("  {describe_notice(notice)}")
+      lines.push("  {describe_notice(notice, version.during_claim)}")
       for failure in notice.failures { lines.push("    {describe_failure(failure)}") }
     }
   }
@@ -26,9 +26,11 @@ pub fn summarize(report: Report) -> Text {
   lines.map(line => printf.replace_control_chars(line) + "\n").join("")
 }
 
-fn describe_notice(report: NoticeReport) -> Text {
+fn describe_notice(report: NoticeReport, during_claim: Bool) -> Text {
   reason = if report.claims.is_empty() {
     "always required"
+  } else if during_claim {
+    "during {report.claims.join(", ")}"
   } else {
     "for {report.claims.join(", ")}"
   }

@@ -61,7 +61,8 @@ def check_json():
                 "longest_readable": None, "extra_frames": 600, "failures": failures}
                for notice in NOTICES]
     versions = [{"channel": channel, "crop": "strip", "cut": "montage", "layouts": [],
-                 "passes": False, "notices": notices} for channel in CHANNELS]
+                 "during_claim": False, "passes": False, "notices": notices}
+                for channel in CHANNELS]
     assert json.loads(report("--json")) == {"passes": False, "versions": versions}
 
 
