@@ -5,6 +5,7 @@ import random
 import ./campaign { Campaign, Channel, Crop }
 import ./cut { Cut }
 import ./layout { Layout }
+import ./link { Link }
 import ./notice { NoticeReport }
 import ./smallprint { check_campaign }
 
@@ -178,10 +179,20 @@ fn World.frames_needed(self, notice: Int) -> Int {
   frames
 }
 
-fn World.longest_read(self, notice: Int) -> Int {
+// `during` is the claim whose frames are judged, or none for the whole cut.
+fn World.skips(self, during: Int?, at: Int) -> Bool {
+  during is some(layer) and not @blocks[layer][@played()[at]].cells().has_any(@crop.cells())
+}
+
+fn World.longest_read(self, notice: Int, during: Int?) -> Int {
   var longest = 0, streak = 0
   for at in 0..@played().size {
-    streak = if @problems(notice, at).is_empty() { streak + 1 } else { 0 }
+    streak = if not @skips(during, at) and @problems(notice, at).is_empty() {
+      streak + 1
+    } else {
+      0
+    }
+
     longest = max(longest, streak)
   }
 
@@ -205,18 +216,20 @@ fn World.required_notices(self) -> List<Int> {
   notices.sorted()
 }
 
-fn World.can_read(self, notice: Int) -> Bool { @longest_read(notice) >= @frames_needed(notice) }
+fn World.can_read(self, notice: Int, during: Int? = none) -> Bool {
+  @longest_read(notice, during) >= @frames_needed(notice)
+}
 
-fn World.compare(self, notice: Int, report: NoticeReport) {
+fn World.compare(self, notice: Int, report: NoticeReport, during: Int? = none) {
   expect report.notice == "{notice}"
   expect report.required_frames == @frames_needed(notice)
-  expect (report.longest_readable?.size() else 0) == @longest_read(notice)
-  if @can_read(notice) {
+  expect (report.longest_readable?.size() else 0) == @longest_read(notice, during)
+  if @can_read(notice, during) {
     expect report.extra_frames == 0 and report.failures.is_empty()
     return
   }
 
-  expect report.extra_frames == @frames_needed(notice) - @longest_read(notice)
+  expect report.extra_frames == @frames_needed(notice) - @longest_read(notice, during)
   played = @played()
   var reported = List.filled(played.size, Set<Text>())
   for failure in report.failures {
@@ -229,7 +242,11 @@ fn World.compare(self, notice: Int, report: NoticeReport) {
     expect sources == played[failure.frames.first..failure.frames.last + 1]
   }
 
-  expect reported == List.filled_by(played.size, at => @problems(notice, at))
+  expect reported == List.filled_by(played.size, at => if @skips(during, at) {
+    Set<Text>()
+  } else {
+    @problems(notice, at)
+  })
 }
 
 fn World.refusal(self) -> Text? {
@@ -446,6 +463,17 @@ fn World.guessed_sizes(self, overlay: Overlay) -> List<Text> {
   })
 }
 
+fn World.rewrites(self, overlays: [Overlay]) -> List<Rewrite> {
+  ["a", "b"].flat_map(channel => ["a", "b"].flat_map(crop => {
+    ["a", "b"].map(cut => @rewrite(overlays, channel, crop, cut))
+  }))
+}
+
+fn World.complaints(self, overlays: [Overlay], rewrites: [Rewrite]) -> List<Text> {
+  overlays.flat_map(overlay => @guessed_sizes(overlay))
+    + rewrites.flat_map(rewrite => rewrite.complaints)
+}
+
 test "each version agrees with the model of a master that's written that way by hand" {
   set_time_limit(120s)
   var mended = 0, broken = 0, refused = 0
@@ -454,12 +482,8 @@ test "each version agrees with the model of a master that's written that way by 
     unseen = world.unseen_claims()
     world.links.retain(((from, _)) => not unseen.has(from))
     overlays = random_overlays(seed)
-    rewrites = ["a", "b"].flat_map(channel => ["a", "b"].flat_map(crop => {
-      ["a", "b"].map(cut => world.rewrite(overlays, channel, crop, cut))
-    }))
-
-    complaints = overlays.flat_map(overlay => world.guessed_sizes(overlay))
-      + rewrites.flat_map(rewrite => rewrite.complaints)
+    rewrites = world.rewrites(overlays)
+    complaints = world.complaints(overlays, rewrites)
     campaign = world.campaign_with(overlays)
     report = check_campaign(campaign) catch mistake {
       expect complaints.has(mistake.message())
@@ -483,4 +507,75 @@ test "each version agrees with the model of a master that's written that way by 
 
   // Layouts have to turn verdicts both ways, and be refused, for the comparison to mean something.
   expect mended >= 100 and broken >= 100 and refused >= 100
+}
+
+// The claim and notice of each entry that a channel with `during_claim` gets from these links.
+fn World.entries(self, links: [(Int?, Int)]) -> List<(Int?, Int)> {
+  var entries = List<(Int?, Int)>()
+  for (from, to) in links {
+    for at in 0..@played().size {
+      if not @skips(from, at) { entries.push_unique((from, to)) }
+    }
+  }
+
+  entries.sorted_by(((_, to)) => to)
+}
+
+// Its first notice is shared, and its claims have gaps.
+fn random_blinking_world(seed: Int) -> World {
+  var world = random_world(seed), rng = random.new(1000 + seed)
+  notice = world.links[0].1
+  world.links.push(((notice + 1 + rng.below(layer_count - 1)) % layer_count, notice))
+  for (from, _) in world.links {
+    for _ in 0..rng.below(6) { world.blocks[from][rng.below(master_frames)].opacity = 0 }
+  }
+
+  unseen = world.unseen_claims()
+  world.links.retain(((from, _)) => not unseen.has(from))
+  world
+}
+
+test "a channel with during_claim agrees with the model, and changes nothing for another" {
+  set_time_limit(120s)
+  var passed = 0, turned = 0, sharing = 0
+  for seed in 0..1000 {
+    world = random_blinking_world(seed)
+
+    // One link in five has no claim.
+    var links = List<(Int?, Int)>()
+    for at, (from, to) in world.links {
+      links.push((if (seed + at) % 5 == 0 { none } else { from }, to))
+    }
+
+    // Layouts that would be refused are left out, so that every seed is compared.
+    var overlays = random_overlays(seed)
+    if not world.complaints(overlays, world.rewrites(overlays)).is_empty() { overlays = [] }
+
+    var campaign = world.campaign_with(overlays)
+    campaign.links =
+      links.map(((from, to)) => Link { claim_layer: from.map(layer => "{layer}"), notice: "{to}" })
+    before = check_campaign(campaign).versions
+    campaign.channels[0].reading_time.during_claim = true
+    after = check_campaign(campaign).versions
+    expect after[4..] == before[4..]
+
+    rewrites = world.rewrites(overlays)
+    for at, version in after[..4] {
+      by_hand = rewrites[at].world
+      entries = by_hand.entries(links)
+      expect version.during_claim and version.notices.size == entries.size
+      for index, (from, to) in entries {
+        by_hand.compare(to, version.notices[index], from)
+        expect version.notices[index].claims == if from is some(layer) { ["{layer}"] } else { [] }
+      }
+
+      expect version.passes == entries.all(((from, to)) => by_hand.can_read(to, from))
+      if version.passes and entries.any(((from, _)) => from is not none) { passed += 1 }
+      if before[at].passes and not version.passes { turned += 1 }
+      if entries.size > before[at].notices.size { sharing += 1 }
+    }
+  }
+
+  // The comparison only means something if all of these are common.
+  expect passed >= 100 and turned >= 100 and sharing >= 100
 }
