@@ -110,3 +110,18 @@ test "memory doesn't grow with layers times frames, whatever the layers are for"
   expect reported[0] == ("terms", 4)
   expect reported.size == if role is :notice { 251 } else { 1 }
 }
+
+// A byte for each claim on each frame would be 2 MB.
+test "memory doesn't grow with claims times frames, when each claim has its own entry" {
+  set_time_limit(120s)
+  passed = tasks.isolated(limits: tasks.Limits { memory: 1 << 20 }, () => {
+    claims = List.filled_by(100, at => Layer { ..offer, name: "{at}", first: at, last: at + 3 })
+    layers = claims + [terms]
+    var version = version_of(layers, List.filled_by(20_000, at => at))
+    version.reading_time.during_claim = true
+    links = claims.map(layer => Link { claim_layer: layer.name, notice: "terms" })
+    check_links(version, links).count(report => report.passes())
+  })
+
+  expect passed == 100
+}

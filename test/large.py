@@ -57,7 +57,30 @@ def run_late_claim(final_x):
     return run.returncode, run.stderr
 
 
+def check_during_claims(frames, props):
+    """Every prop is a claim on the terms, and each has an equal turn in the picture."""
+    source = campaign(frames, props, crops=1, cuts=1, channels=1)
+    source["channels"][0]["reading_time"]["during_claim"] = True
+    source["links"] = [{"claim": f"prop {n}", "notice": "terms"} for n in range(props)]
+    turn = frames // props
+    for n, prop in enumerate(source["master"]["layers"][2:]):
+        prop.update(first=n * turn, last=(n + 1) * turn - 1, keyframes={})
+    run = subprocess.run([os.environ["PROGRAM"], "--json"], input=json.dumps(source), text=True,
+                         capture_output=True)
+    assert run.returncode == 1, run.stderr
+
+    [version] = json.loads(run.stdout)["versions"]
+    assert len(version["notices"]) == props
+    for n, entry in enumerate(version["notices"]):
+        covered = int(n * turn == frames // 2)
+        assert entry["claims"] == [f"prop {n}"], entry
+        assert entry["longest_readable"] == {"first": n * turn + covered,
+                                             "last": (n + 1) * turn - 1}, entry
+        assert len(entry["failures"]) == covered, entry
+
+
 check(frames=1_000_000, props=20)
+check_during_claims(frames=1_000_000, props=100)
 check(frames=3000, props=200, crops=5, cuts=5, channels=4)
 assert run_late_claim(1919.999) == (0, "")
 assert run_late_claim(1920) == (
