@@ -7,6 +7,7 @@ pub data Entry {
 }
 
 pub spec fn is_judged(version: Version, entry: Entry, position: Size) -> Bool {
+  opaque
   name = entry.during else return true
   any layer in version.layers {
     layer.name == name and layer.shows_in(version.picture, version.timeline[position])

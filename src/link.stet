@@ -1,7 +1,10 @@
 // Links from claims to their notices, which decide the notices that a version has to show.
+part proofs/link
+
 import json { Json }
-import ./entry { Entry }
-import ./notice { NoticeReport, can_be_read, check_notice }
+import ./entry { Entry, is_judged }
+import ./layer { Layer }
+import ./notice { NoticeReport, can_be_read, check_notice, read_notice_is_seen }
 import ./version { Version }
 
 // Both are names of layers. With no claim, the notice is required in every version.
@@ -27,15 +30,18 @@ spec fn judged_during(link: Link, version: Version) -> Text? {
   if version.reading_time.during_claim { link.claim_layer } else { none }
 }
 
-pub spec fn keeps_its_notices(version: Version, links: [Link]) -> Bool {
-  opaque
-  every notice, layer in version.layers {
-    every link in links {
-      if link.notice == layer.name and applies(link, version) {
-        can_be_read(version, Entry { notice, during: judged_during(link, version) })
-      }
+// Whether the notice can be read for each link that requires it.
+spec fn keeps_notice(version: Version, links: [Link], notice: Size) -> Bool {
+  every link in links {
+    if link.notice == version.layers[notice].name and applies(link, version) {
+      can_be_read(version, Entry { notice, during: judged_during(link, version) })
     }
   }
+}
+
+pub spec fn keeps_its_notices(version: Version, links: [Link]) -> Bool {
+  opaque
+  every notice in 0..version.layers.size { keeps_notice(version, links, notice) }
 }
 
 // Each link where it first appears.
@@ -47,16 +53,33 @@ spec fn first_of_each(links: [Link]) -> List<Link> {
   if earlier.has(final) { first_of_each(earlier) } else { first_of_each(earlier) + [final] }
 }
 
-spec fn entries_of(version: Version, links: [Link], notice: Int) -> List<Entry> {
-  if not is_required(version, links, notice) { return [] }
+// The links that require the notice in this version, in order.
+spec fn reasons_for(version: Version, links: [Link], notice: Text) -> List<Link> {
+  opaque
+
+  claim every link: Link {
+    result.has(link) == (links.has(link) and link.notice == notice and applies(link, version))
+  }
+
+  links.filter(link => applies(link, version)).filter(link => link.notice == notice)
+}
+
+// A required notice has one entry, or with `during_claim` one for each link that isn't a repeat.
+spec fn entries_for(version: Version, notice: Size, reasons: [Link]) -> List<Entry> {
   if not version.reading_time.during_claim { return [Entry { notice }] }
-  name = version.layers[notice].name
-  reasons = links.filter(link => applies(link, version)).filter(link => link.notice == name)
   first_of_each(reasons).map(link => Entry { notice, during: link.claim_layer })
+}
+
+// A layer's entries, which are none unless it's a required notice.
+spec fn entries_of(version: Version, links: [Link], notice: Int) -> List<Entry> {
+  opaque
+  if not is_required(version, links, notice) { return [] }
+  entries_for(version, notice, reasons_for(version, links, version.layers[notice].name))
 }
 
 // The entries of the required notices among the first `end` layers, from back to front.
 spec fn required_entries(version: Version, links: [Link], end: Int) -> List<Entry> {
+  opaque
   range_list(0, end).flat_map(notice => entries_of(version, links, notice))
 }
 
@@ -67,6 +90,7 @@ spec fn names_its_claims(
   links: [Link],
   entry: Entry,
 ) -> Bool {
+  opaque
   report.claims.all_distinct(name => name) and every name: Text {
     report.claims.has(name) == any link in links {
       link.claim_layer == name
@@ -83,14 +107,48 @@ spec fn describe_each(
   links: [Link],
   entries: [Entry],
 ) -> Bool {
+  opaque
   reports.size == entries.size and every at, report in reports {
-    report.describes(version, entries[at]) and names_its_claims(report, version, links, entries[at])
+    entries[at].notice < version.layers.size
+      and report.describes(version, entries[at])
+      and names_its_claims(report, version, links, entries[at])
   }
 }
 
 // Whether there's one report for each required entry, in order, and all that it says is right.
 pub spec fn are_its_reports(reports: [NoticeReport], version: Version, links: [Link]) -> Bool {
   describe_each(reports, version, links, required_entries(version, links, version.layers.size))
+}
+
+// Whether the report's claims are in the crop on every frame that it counts as reading.
+pub spec fn is_read_during_claims(report: NoticeReport, version: Version) -> Bool {
+  counted = report.longest_readable else return true
+  counted.last < version.timeline.size and every name in report.claims {
+    every position in counted.first..=counted.last {
+      any layer in version.layers {
+        layer.name == name and layer.shows_in(version.picture, version.timeline[position])
+      }
+    }
+  }
+}
+
+spec fn are_seen_together(version: Version, notice: Layer, name: Text) -> Bool {
+  any frame in version.timeline {
+    notice.shows_in(version.picture, frame) and any layer in version.layers {
+      layer.name == name and layer.shows_in(version.picture, frame)
+    }
+  }
+}
+
+// Whether each claim that's kept shares a frame of the picture with each of its notices.
+spec fn shows_notices_with_claims(version: Version, links: [Link]) -> Bool {
+  every link in links {
+    every notice in version.layers {
+      if link.notice == notice.name and link.claim_layer is some(name) and applies(link, version) {
+        are_seen_together(version, notice, name)
+      }
+    }
+  }
 }
 
 fn Link.applies_to(self, version: Version) -> Bool {
@@ -121,6 +179,11 @@ pub fn check_links(version: Version, links: [Link]) -> List<NoticeReport> {
     }
   }
 
+  // Where the channel asks for it, the two are on screen together.
+  claim if version.reading_time.during_claim and result.all(report => report.passes()) {
+    shows_notices_with_claims(version, links)
+  }
+
   applying = links.filter(link => link.applies_to(version))
   var reports = List<NoticeReport>()
   for index, layer in version.layers {
@@ -128,23 +191,53 @@ pub fn check_links(version: Version, links: [Link]) -> List<NoticeReport> {
 
     reasons = applying.filter(link => link.notice == layer.name)
     prove reasons.is_empty() != is_required(version, links, index)
+    proof one_more_notice(version, links, index)
     if reasons.is_empty() { continue }
-    reports.append(check_entries(version, index, reasons))
+    checked = check_entries(version, index, reasons)
+    proof other_links_add_nothing(checked, version, links, index)
+    proof joined_reports_line_up(reports, checked, version, links, index)
+    reports.append(checked)
   }
 
+  proof reports_give_verdict(reports, version, links)
+  proof kept_notices_are_seen(version, links)
   reports
 }
 
 // Checks one notice for the links that require it: all at once, or else during each one's claim.
 fn check_entries(version: Version, notice: Size, reasons: [Link]) -> List<NoticeReport> {
+  proved require notice < version.layers.size
+  proved require every link in reasons {
+    link.notice == version.layers[notice].name and applies(link, version)
+  }
+
+  claim describe_each(result, version, reasons, entries_for(version, notice, reasons))
+
   if not version.reading_time.during_claim {
     return [check_notice(version, Entry { notice }, claim_names(reasons))]
   }
 
-  without_repeats(reasons)
-    .map(link => check_notice(version, Entry { notice, during: link.claim_layer }, claim_names([
-      link,
-    ])))
+  prove every link in first_of_each(reasons) { reasons.has(link) }
+  reports = without_repeats(reasons).map(link => check_during(version, notice, link.claim_layer))
+  prove every at, report in reports {
+    names_its_claims(report, version, reasons, Entry {
+      notice,
+      during: first_of_each(reasons)[at].claim_layer,
+    })
+  } by {
+    names_one_claim(report, version, reasons, notice, first_of_each(reasons)[at])
+  }
+
+  reports
+}
+
+fn check_during(version: Version, notice: Size, during: Text?) -> NoticeReport {
+  require notice < version.layers.size
+  claim result.describes(version, Entry { notice, during })
+  claim result.notice == version.layers[notice].name
+  claim if during is some(name) { result.claims == [name] } else { result.claims.is_empty() }
+
+  check_notice(version, Entry { notice, during }, if during is some(name) { [name] } else { [] })
 }
 
 fn without_repeats(links: [Link]) -> List<Link> {

@@ -26,6 +26,7 @@ pub fn NoticeReport.readable_frames(self) -> Int {
 }
 
 spec fn is_readable_throughout(version: Version, entry: Entry, span: Span) -> Bool {
+  opaque
   span.last < version.timeline.size and every position in span.first..=span.last {
     is_judged(version, entry, position) and is_readable(version, entry.notice, position)
   }
@@ -43,6 +44,7 @@ spec fn is_enough_time(version: Version, notice: Size, frames: Int) -> Bool {
 
 // Whether one unbroken stretch of readable frames lasts for the notice's whole reading time.
 pub spec fn can_be_read(version: Version, entry: Entry) -> Bool {
+  opaque
   any span: Span {
     is_readable_throughout(version, entry, span)
       and is_enough_time(version, entry.notice, span.size())
@@ -114,6 +116,13 @@ pub fn check_notice(version: Version, entry: Entry, take claims: List<Text>) -> 
   }
 
   extra_frames = max(required - (longest?.size() else 0), 0)
+  prove if extra_frames == 0 {
+    longest is some(span)
+      and is_readable_throughout(version, entry, span)
+      and is_enough_time(version, entry.notice, span.size())
+  }
+
+  prove (extra_frames == 0) == can_be_read(version, entry)
 
   NoticeReport {
     notice: version.layers[entry.notice].name,
@@ -133,4 +142,22 @@ fn required_frames(version: Version, notice: Size) -> Int {
 
   text = version.layers[notice].text else panic("a notice has text")
   version.reading_time.required_frames(TextSize.measure(text.content), version.frame_rate)
+}
+
+// A notice that can be read is in the picture on some frame that's judged.
+internal proof fn read_notice_is_seen(version: Version, entry: Entry) {
+  claim if entry.notice < version.layers.size and can_be_read(version, entry) {
+    any position, frame in version.timeline {
+      is_judged(version, entry, position)
+        and version.layers[entry.notice].shows_in(version.picture, frame)
+    }
+  }
+
+  prove every span: Span {
+    if entry.notice < version.layers.size and is_readable_throughout(version, entry, span) {
+      is_judged(version, entry, span.first)
+        and is_readable(version, entry.notice, span.first)
+        and version.layers[entry.notice].shows_in(version.picture, version.timeline[span.first])
+    }
+  }
 }

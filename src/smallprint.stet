@@ -10,7 +10,10 @@ import ./change { is_hidden_by }
 import ./cut { Cut }
 import ./layer { Layer }
 import ./layout { by_hand, changes_to, lay_out }
-import ./link { are_its_reports, check_links, keeps_its_notices }
+import ./link {
+  are_its_reports, check_links, is_read_during_claims, keeps_its_notices, reports_are_linked,
+  reports_keep_to_claims,
+}
 import ./notice { NoticeReport }
 import ./reading { TextSize, allows_for_script, has_unspaced_script, is_long_enough }
 import ./rect { Dot, Rect }
@@ -137,6 +140,11 @@ spec fn suits_its_script(report: NoticeReport, campaign: Campaign, choice: Choic
   }
 }
 
+spec fn VersionReport.keeps_to_claims(self, campaign: Campaign, choice: Choice) -> Bool {
+  version = version_for(campaign, choice.channel, choice.crop, choice.cut)
+  every report in @notices { is_read_during_claims(report, version) }
+}
+
 // Whether the layer ever draws a dot that someone watching the whole master would be shown.
 spec fn is_ever_drawn(layer: Layer, master: Master) -> Bool {
   any frame in 0..master.frames {
@@ -179,6 +187,13 @@ pub fn check_campaign(campaign: Campaign) -> Report {
     }
   }
 
+  // Where a channel asks for it, a frame without a claim never counts toward reading its notice.
+  claim if succeeds {
+    every at, version in result.versions {
+      if version.during_claim { version.keeps_to_claims(campaign, all_choices(campaign)[at]) }
+    }
+  }
+
   // A claim that's nowhere in the master never gets a report, since its notice would go unchecked.
   claim if succeeds {
     every link in campaign.links {
@@ -203,6 +218,7 @@ pub fn check_campaign(campaign: Campaign) -> Report {
     channel => channel_choices(campaign, channel),
   )
   proof versions_suit_scripts(campaign, versions, all_choices(campaign))
+  proof versions_are_read_during_claims(campaign, versions, all_choices(campaign))
   Report { passes: versions.all(version => version.passes), versions }
 }
 
@@ -312,4 +328,19 @@ pub proof fn other_layouts_change_nothing(
   }
 
   prove used_layouts(campaign, channel, crop, cut) == used_layouts(fewer, channel, crop, cut)
+}
+
+// What the other channels ask for never affects a version.
+pub proof fn other_channels_change_nothing(
+  campaign: Campaign,
+  other: Campaign,
+  channel: Channel,
+  crop: Crop,
+  cut: Cut,
+) {
+  require other.master == campaign.master, other.links == campaign.links
+  require other.layouts == campaign.layouts
+  claim if check_version(campaign, channel, crop, cut) returns report {
+    if check_version(other, channel, crop, cut) returns expected { report == expected }
+  }
 }

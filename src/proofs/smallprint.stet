@@ -37,6 +37,11 @@ proof fn notices_suit_scripts(campaign: Campaign, version: VersionReport, choice
   claim every report in version.notices { suits_its_script(report, campaign, choice) }
 
   spec layers = layers_for(campaign, choice.channel, choice.crop, choice.cut)
+  reports_are_linked(
+    version.notices,
+    version_for(campaign, choice.channel, choice.crop, choice.cut),
+    campaign.links,
+  )
   prove every report in version.notices {
     any link in campaign.links { link.notice == report.notice }
   }
@@ -67,6 +72,23 @@ proof fn notices_suit_scripts(campaign: Campaign, version: VersionReport, choice
       choice.crop,
       choice.cut,
       campaign.master.layers[at],
+    )
+  }
+}
+
+proof fn versions_are_read_during_claims(
+  campaign: Campaign,
+  versions: [VersionReport],
+  choices: [Choice],
+) {
+  require describe_each(versions, campaign, choices)
+  claim every at, version in versions {
+    if version.during_claim { version.keeps_to_claims(campaign, choices[at]) }
+  } by {
+    reports_keep_to_claims(
+      version.notices,
+      version_for(campaign, choices[at].channel, choices[at].crop, choices[at].cut),
+      campaign.links,
     )
   }
 }
