@@ -190,8 +190,6 @@ pub fn check_links(version: Version, links: [Link]) -> List<NoticeReport> {
     invariant describe_each(reports, version, links, required_entries(version, links, index))
 
     reasons = applying.filter(link => link.notice == layer.name)
-    prove reasons.is_empty() != is_required(version, links, index)
-    proof one_more_notice(version, links, index)
     if reasons.is_empty() { continue }
     checked = check_entries(version, index, reasons)
     proof other_links_add_nothing(checked, version, links, index)

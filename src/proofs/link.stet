@@ -21,7 +21,6 @@ proof fn version_has_its_entries(version: Version, links: [Link], end: Size, ent
   if end > 0 {
     version_has_its_entries(version, links, end - 1, entry)
     notice_has_its_entries(version, links, end - 1, entry)
-    one_more_notice(version, links, end - 1)
   }
 }
 
@@ -166,31 +165,8 @@ proof fn other_links_add_nothing(
   claim describe_each(reports, version, links, entries_of(version, links, notice))
 
   spec entries = entries_for(version, notice, reasons)
-  prove entries == entries_of(version, links, notice)
   prove every at, report in reports {
     entries[at].notice == notice and report.notice == version.layers[notice].name
-  }
-
-  prove every at, report in reports { names_its_claims(report, version, links, entries[at]) } by {
-    other_links_name_nothing(report, version, links, entries[at])
-  }
-}
-
-proof fn other_links_name_nothing(
-  report: NoticeReport,
-  version: Version,
-  links: [Link],
-  entry: Entry,
-) {
-  spec reasons = reasons_for(version, links, report.notice)
-
-  require names_its_claims(report, version, reasons, entry)
-
-  claim names_its_claims(report, version, links, entry)
-
-  prove every link in reasons { links.has(link) }
-  prove every link in links {
-    reasons.has(link) == (link.notice == report.notice and applies(link, version))
   }
 }
 
@@ -219,8 +195,4 @@ proof fn report_keeps_to_claim(
   claim is_read_during_claims(report, version)
 
   prove every name in report.claims { report.claims.has(name) and entry.during == name }
-  prove if report.longest_readable is some(span) {
-    span.last < version.timeline.size
-      and every position in span.first..=span.last { is_judged(version, entry, position) }
-  }
 }

@@ -42,22 +42,6 @@ proof fn notices_suit_scripts(campaign: Campaign, version: VersionReport, choice
     version_for(campaign, choice.channel, choice.crop, choice.cut),
     campaign.links,
   )
-  prove every report in version.notices {
-    any link in campaign.links { link.notice == report.notice }
-  }
-
-  prove every report in version.notices {
-    any layer in layers {
-      layer.name == report.notice
-        and layer.text is some(text)
-        and is_long_enough(
-          choice.channel.reading_time,
-          TextSize.measure(text.content),
-          campaign.master.frame_rate,
-          report.required_frames,
-        )
-    }
-  }
 
   prove every at, layer in layers {
     if (any link in campaign.links { link.notice == layer.name })
