@@ -52,6 +52,7 @@ Each of a channel's cuts, in each of its crops, is one version. If any part of a
 | `characters_per_minute`? | The slower pace decides, and whitespace and invisible characters aren't counted. It's required for languages such as Japanese, where a sentence would be one word (see below) |
 | `recognition_seconds` (0) | Added to the reading time |
 | `min_seconds` (0) | The least time in all. The total is then rounded up to whole frames |
+| `during_claim` (false) | If it's true, a notice has to be read while its claim is in the picture (see [During the claim](#during-the-claim)) |
 
 Numbers are exact, with up to three decimal places, and between keyframes a layer's opacity and each of its four edges are rounded to the same. So that the arithmetic stays exact, pixels, frames, seconds and paces go up to 1,000,000, `frame_rate` to 1,000 and `max_speed` to 10,000.
 
@@ -63,6 +64,25 @@ A campaign is refused, and gets no report, if it has any of these before its lay
 - A linked claim that's never in the master's picture. Any part of it on any one frame is enough, however faint, and even if it's covered, but touching the edge from outside isn't. A claim that only your crops or cuts leave out is accepted, and a notice that's never shown gets a failing report.
 
 Layers are upright rectangles, so give a rotated one its bounding box. Color and contrast aren't checked. Nothing checks whether the whole text fits its box, only that the box is as tall as one line.
+
+## During the claim
+
+A notice may normally be read anywhere in the version. A channel that wants it on screen together with its claim says `"during_claim": true` in its `reading_time`. In [this campaign](examples/during_claim.json), the terms come in just as the offer goes, and only tv asks:
+
+    FAIL tv / square / full
+      terms (during offer): takes 100 frames, never readable, needs 100 more
+        frames 100-249: not shown
+    PASS web / square / full
+      terms (for offer): takes 100 frames, readable for 125 (250-374)
+
+Such a channel requires the same notices, and they take the same time, but:
+
+- A notice is judged only on the cut's frames that have its claim in the picture. Any part of the claim inside the crop is enough, as the version's layouts leave it, however faint, and even if it's covered.
+- The other frames aren't timed, and are in no failing range. So a gap in the claim breaks a readable stretch, and a claim that's too brief can fail its notice with no range at all.
+- A notice that several kept claims share has an entry for each, and all must pass. They follow the order of the links, and a repeated link adds none. Each can take as long to check as a separate notice would.
+- A link with no claim has an entry of its own, which is judged on the whole cut and says `always required`.
+
+In JSON and in the library, every version has `during_claim`. Where it's true, each entry in `notices` has its one claim in `claims`, or none.
 
 ## Layouts
 
@@ -130,15 +150,16 @@ A `Campaign` is plain data, so you can also build one in code. The library reads
 These are proved of `check_campaign`, for every call that ends in a report or a refusal:
 
 - **Refusals.** A campaign is refused exactly when its parts don't fit together. In one that's accepted, names are unique, every link names real layers, every linked claim is in the master's picture on some frame, every crop and cut is inside the master and in some version, and every layout is used. No version's layouts leave a linked claim out of the master's picture on every frame, unless they hide it.
-- **Versions.** The report has each version once, in order, under its own names and those of the layouts that it uses. Each is checked with the layers that those layouts leave, the master's frame rate, its own crop, its channel's rules, and every frame of every segment of its cut.
+- **Versions.** The report has each version once, in order, under its own names and those of the layouts that it uses. Each is checked with the layers that those layouts leave, the master's frame rate, its own crop, its channel's rules, and every frame of every segment of its cut. What other channels ask for changes nothing in its report.
 - **Layouts.** Each of a layer's values comes from the last change that gives it, or else from the master, and a plain value drops earlier keyframes. A hidden layer draws nothing. A version gets the same verdict and notices as from a master with those layers and no layouts. Taking away a layout that it doesn't use leaves its report the same, and with no layouts it has the master's own layers.
-- **Notices.** A version reports each notice that it requires once, from back to front, with just the kept claims that call for it.
+- **Notices.** A version reports each notice that it requires, from back to front. Without `during_claim`, it does so once, with just the kept claims that call for it, and judges it on the whole cut.
+- **During the claim.** With `during_claim`, a notice has one entry for each of its kept claims, and one if a link has no claim, in the order of the links. A claim's entry is judged on exactly the frames that have that claim in the picture, so no other frame counts toward reading it. No version passes with a kept claim that's never on screen together with its notice.
 - **Keyframes.** On each frame, a layer's values come from the keyframes on either side, at the easing's share of the way. They hold at the ends, and never overshoot. Its opacity and its four edges are the nearest thousandths to those that the values give.
 - **Geometry.** Two boxes overlap exactly when they share some area. A notice is inside the crop, or clear of the margins, exactly when all of it is. It's large enough exactly when its letters reach the limit as scaled in each direction, and still enough exactly when all four corners keep to the speed limit.
-- **Frames.** A frame counts as readable exactly when the conditions on size, movement, opacity, cropping, margins and overlap all hold at once.
+- **Frames.** A frame that's judged counts as readable exactly when the conditions on size, movement, opacity, cropping, margins and overlap all hold at once.
 - **Reading time.** It's the fewest whole frames that give the time the channel asks for, for the words and characters that are counted. Each word that the text is split into is counted, unless no visible character is found in it. A notice in which one of the eight scripts above is found, in the version's own text, is never timed by its words alone.
-- **Verdicts.** A notice passes exactly when one unbroken stretch of readable frames lasts that long, a version when all of its required notices pass, and a campaign when all of its versions do. However lax the channel, no version passes with a claim whose notice is never in the picture.
-- **Failures.** The stretch that's reported is the earliest of the longest. A failing notice's extra frames would make its longest stretch enough, and one fewer wouldn't. Its ranges give every fault and obstructing layer of every frame, and nothing else. Each range is whole, is listed once and in order, and has the master's frames that it plays. No layer outside the picture is named as in the way, and no notice is called moving on the frame when it enters the picture.
+- **Verdicts.** A notice's entry passes exactly when one unbroken stretch of readable frames lasts that long, a version when all of its entries pass, and a campaign when all of its versions do. However lax the channel, no version passes with a claim whose notice is never in the picture.
+- **Failures.** The stretch that's reported is the earliest of the longest. A failing notice's extra frames would make its longest stretch enough, and one fewer wouldn't. Its ranges give every fault and obstructing layer of every frame that's judged, and nothing else. Each range is whole, is listed once and in order, and has the master's frames that it plays. No layer outside the picture is named as in the way, and no notice is called moving on the frame when it enters the picture.
 
 The proofs start at a `Campaign` and stop at a `Report`. These are only tested:
 
@@ -150,6 +171,6 @@ The proofs start at a `Campaign` and stop at a `Report`. These are only tested:
 - That memory doesn't grow with layers times frames, as the time does.
 - That another project can add and import the library.
 
-The tests also have examples on each side of each limit, compare 1,000 random campaigns with a slow, separate model, both with layouts and without, and run the longest master through the built program.
+The tests also have examples on each side of each limit, compare 1,000 random campaigns with a slow, separate model, with and without layouts and `during_claim`, and run the longest master through the built program.
 
 It isn't proved that a check never panics or runs out of memory. Numbers' ranges are checked as they're read, and any overflow or bad index that the compiler hasn't ruled out is checked at run time.
