@@ -147,28 +147,31 @@ A `Campaign` is plain data, so you can also build one in code. The library reads
 
 ## What's proved, and what's tested
 
-These are proved of `check_campaign`, for every call that ends in a report or a refusal:
+The proofs are about the library's `check_campaign`, from the `Campaign` that it's given to its report or refusal. They deal in layers' boxes, so they don't show that a text fits its box. A layer is *in the picture* if any part of it is shown inside the crop, however faint, and even if it's covered. A version *keeps* a claim that's ever in its picture.
 
-- **Refusals.** A campaign is refused exactly when its parts don't fit together. In one that's accepted, names are unique, every link names real layers, every linked claim is in the master's picture on some frame, every crop and cut is inside the master and in some version, and every layout is used. No version's layouts leave a linked claim out of the master's picture on every frame, unless they hide it.
-- **Versions.** The report has each version once, in order, under its own names and those of the layouts that it uses. Each is checked with the layers that those layouts leave, the master's frame rate, its own crop, its channel's rules, and every frame of every segment of its cut. What other channels ask for changes nothing in its report.
-- **Layouts.** Each of a layer's values comes from the last change that gives it, or else from the master, and a plain value drops earlier keyframes. A hidden layer draws nothing. A version gets the same verdict and notices as from a master with those layers and no layouts. Taking away a layout that it doesn't use leaves its report the same, and with no layouts it has the master's own layers.
-- **Notices.** A version reports each notice that it requires, from back to front. Without `during_claim`, it does so once, with just the kept claims that call for it, and judges it on the whole cut.
-- **During the claim.** With `during_claim`, a notice has one entry for each of its kept claims, and one if a link has no claim, in the order of the links. A claim's entry is judged on exactly the frames that have that claim in the picture, so no other frame counts toward reading it. No version passes with a kept claim that's never on screen together with its notice.
-- **Keyframes.** On each frame, a layer's values come from the keyframes on either side, at the easing's share of the way. They hold at the ends, and never overshoot. Its opacity and its four edges are the nearest thousandths to those that the values give.
-- **Geometry.** Two boxes overlap exactly when they share some area. A notice is inside the crop, or clear of the margins, exactly when all of it is. It's large enough exactly when its letters reach the limit as scaled in each direction, and still enough exactly when all four corners keep to the speed limit.
+- **Refusals.** A campaign is refused exactly when its parts don't fit together. In one that's accepted:
+  - No two parts of a kind share a name, and every link names real layers.
+  - Every crop and cut is inside the master, and every crop, cut and layout is in some version.
+  - Every linked claim is in the master's picture on some frame. It still is after each version's layouts, unless they hide it.
+- **Versions.** The report lists each version once, in order, with its own names and layouts. Each is checked with its own layers, crop and channel's rules, at the master's frame rate, and with its whole cut. What other channels ask for doesn't change its report.
+- **Layouts.** Each of a layer's values comes from the last change that gives it, or else from the master. A plain value drops earlier keyframes, and a hidden layer draws nothing. A version gets the same answers as from a master written that way by hand, and a layout that it doesn't use doesn't change them.
+- **Notices.** A version requires a notice if it keeps a claim that's linked to it, or if a link to it has no claim. It reports just those notices, from back to front. Without `during_claim`, each has one entry, which lists its kept claims and is judged on the whole cut.
+- **During the claim.** With `during_claim`, a notice has one entry for each kept claim, and one if a link has no claim, in the order of the links. A claim's entry is judged on just the frames that have the claim in the picture. So such a version passes only if each kept claim is in the picture while its notice is read. That doesn't prove that a viewer sees them together, since the claim may be covered or very faint.
+- **Keyframes.** Between two keyframes, a value follows the first one's easing, and never overshoots. It holds before the first keyframe and after the last. A layer's opacity and edges are rounded to the nearest thousandth.
+- **Geometry.** Two boxes overlap exactly when they share some area. A notice is inside the crop, or clear of the margins, exactly when its whole box is. It's large enough exactly when its letters, scaled with the box's width and with its height, reach the limit both ways. It's still enough exactly when the box's four corners, as rounded, keep to the speed limit. It also counts as still on a cut's first frame, and on a frame when it enters the picture.
 - **Frames.** A frame that's judged counts as readable exactly when the conditions on size, movement, opacity, cropping, margins and overlap all hold at once.
-- **Reading time.** It's the fewest whole frames that give the time the channel asks for, for the words and characters that are counted. Each word that the text is split into is counted, unless no visible character is found in it. A notice in which one of the eight scripts above is found, in the version's own text, is never timed by its words alone.
-- **Verdicts.** A notice's entry passes exactly when one unbroken stretch of readable frames lasts that long, a version when all of its entries pass, and a campaign when all of its versions do. However lax the channel, no version passes with a claim whose notice is never in the picture.
-- **Failures.** The stretch that's reported is the earliest of the longest. A failing notice's extra frames would make its longest stretch enough, and one fewer wouldn't. Its ranges give every fault and obstructing layer of every frame that's judged, and nothing else. Each range is whole, is listed once and in order, and has the master's frames that it plays. No layer outside the picture is named as in the way, and no notice is called moving on the frame when it enters the picture.
+- **Reading time.** It's the fewest whole frames that give the time the channel asks for, for all of the words and characters that are found in the version's own text. A notice that's found to have Han, Thai or another of the eight scripts above is never timed by its words alone.
+- **Verdicts.** An entry passes exactly when one unbroken stretch of readable frames lasts for the reading time. A version passes when all of its entries do, and a campaign when all of its versions do. However lax the channel, no version passes if it keeps a claim whose notice is never in the picture.
+- **Failures.** The report gives the longest readable stretch, or the earliest in a tie. A failing entry's extra frames are just enough to bring that stretch up to the reading time. Its ranges give every fault and obstructing layer on the frames that are judged, and nothing else. Each range is as long as it can be, is listed once and in order, and gives the right frames of the master. No layer outside the picture is named as in the way.
 
-The proofs start at a `Campaign` and stop at a `Report`. These are only tested:
+These are only tested:
 
-- Reading the JSON, with its defaults and its refusal of unknown or repeated fields.
+- Reading the JSON, with its defaults and its refusal of unknown or repeated fields and of numbers out of range.
 - Which mistake a refusal names, and its wording.
-- Splitting text into words and characters, counting a word's visible characters, and finding the eight scripts. Every character in Unicode is tried for its script, and for whether it separates words.
-- The shapes of the easing curves, apart from `hold`.
+- Finding a text's words, its visible characters and the eight scripts. Reading times and the refusals of a notice's text depend on these. Every character in Unicode is tried for its script, and for whether it separates words.
+- How far each easing has gone on a frame, even for `linear`. Only `hold` is proved.
 - The plain and JSON reports, and the exit codes.
-- That memory doesn't grow with layers times frames, as the time does.
+- That a check doesn't need memory for every layer on every frame. Its time does grow that way, and the whole report is held in memory.
 - That another project can add and import the library.
 
 The tests also have examples on each side of each limit, compare 1,000 random campaigns with a slow, separate model, with and without layouts and `during_claim`, and run the longest master through the built program.
