@@ -35,3 +35,39 @@ These fail, though a viewer could read the notice. In each, terms has `"first": 
 - From 1,000 frames up, one line writes numbers in two ways: `takes 1,000 frames, never readable, needs 1000 more` (with `"min_seconds": 40`).
 - With `during_claim`, time can grow with the square of one notice's claims. 1,000 claims on 750 frames took 7 s, and 0.01 s without the field. 50 on 1,500 frames took 0.04 s.
 - The whole report is held in memory. One with a million failing ranges took about 300 MB.
+
+## 2027-01-08, a second look (71d714b)
+
+**No bug was found.**
+
+### What was tried
+- Every field of a campaign that has them all, including a layout's, was in turn left out, repeated, or given a wrong type or a number near a limit. In 4,111 runs, nothing out of range was accepted, and nothing panicked.
+- 1,500 random campaigns, of which 22 were refused. In the rest, the plain report, the JSON and the exit code agreed. No report changed when the scene was moved 999,000 pixels, the cuts were split into single frames, the links were repeated, or a background and an invisible front layer were added.
+- The command line, odd file names, a folder, a named pipe, input that stalls for a minute, a byte-order mark, UTF-16, and quotes, escapes and direction marks in names.
+- Notices that are each other's claims, a freeze frame, and layouts on top of fades and zooms. Stacked and decomposed letters, and a million accents, flag letters or joiners in one word.
+- The library, with generated campaigns built in code, and with campaigns and reports saved as JSON and read back. An edit that breaks a type's rule stops at the caller's own line.
+- 100,000 layers took 2 s. 100 versions of a 37 MB master, with a keyframe on every frame, took 4 s.
+
+### For the owner to decide
+README.md or NOTES.md allows each of these. As above, each case changes examples/during_claim.json, and gives tv's answer. Here terms has `"first": 0` unless the case gives another.
+
+These pass, though a viewer may not get the notice. The worst is first.
+
+12. **Should letters grow whenever keyframes enlarge their box?** With letters 26.5 high and `"y": 700`, terms is `too small`. Tilt it by 10 degrees over frames 0-10, giving its bounding box as README.md advises: keyframes take it from 560 by 150 to 577.5 by 245. It now passes, though the letters are no larger. Letters 15 high pass too, if a layout moves terms to 440, 700 and makes it 1008 by 270 with keyframes. The same size in plain values is refused, because it could be a rewrap.
+13. **Should a percentage below 1 be questioned?** Write 2.5% and 80% as fractions, `"min_text_height": 0.025, "min_opacity": 0.8`. Terms then passes with letters 1 pixel high, at an opacity of 1. The report doesn't show the limits that it used.
+14. **Should text behind a notice count against it?** Put a layer with terms' box and "Half price" in letters 90 high just behind terms. It passes, though one text is printed over the other. README.md leaves out color and contrast, but this overlap can be seen from the campaign.
+15. **Should the report name text that no link mentions?** A second notice that lasts two frames, and whose link was forgotten, goes unmentioned, and tv passes. Likewise, put an unlinked copy of offer on frames 250-374, and cut out frames 100-249. tv passes with `no notice is required`.
+16. **Should any layer that's never shown be refused?** Add a front layer, `{"name": "router", "x": 1100, "y": 850, "width": 300, "height": 200, "first": 180}`, and terms fails as `covered by router`. With 1800 typed for 180, it passes. The same slip in a claim is refused. A ticket asked for both rules.
+17. **Should a spoken claim have frames?** A link with no `claim` is README.md's way to give one, so `during_claim` can't apply to it. With that link and `"first": 250`, terms passes however long before it the offer was spoken.
+18. **What is one character, in a script that stacks its letters?** A whole cluster counts as one, which neither README.md nor NOTES.md says. At `"characters_per_minute": 300`, the Khmer `សម្រាប់តែអតិថិជនថ្មីប៉ុណ្ណោះ` is 12 characters, takes 110 frames, and passes. If the channel means its 28 letters and signs, it takes 190 and should fail.
+19. **Should markup in a notice be refused?** With `<br>`, or a backslash and an n, in place of the space after each of its first two sentences, terms is eight words. With `"first": 160`, it passes in 90 frames.
+
+These fail, though a viewer could read the notice.
+
+20. **Is punctuation by itself a word?** With ` • ` between its sentences and `"first": 150`, terms takes 110 frames, and needs 10 more. French `10 000 € !` is four words, even with no-break spaces.
+21. **Should either of two copies of a notice do?** Put terms on frames 0-99, and a linked copy of it on 100-374. The copy is readable throughout offer, but tv fails, since both are required.
+
+### Also noticed
+- The owner has already answered questions 2, 3, 7, 9 and 10 above, and the first case of 4. The ticket "Mend three passes that a designer can't trust" (36d5e10) keeps today's answers.
+- Numbers as a script may export them are refused, with a clear message: `150.0` for a frame, `680.3000000000001` for a position, or `29.97002997002997` for the frame rate. A position in quotes, such as `"1"`, is accepted, but a frame in quotes isn't.
+- With a layout for each version, time grows faster than their number: 5,000 took 0.5 s, and 20,000 took 12 s.
