@@ -4,7 +4,7 @@ import ./campaign { Channel }
 import ./layer { Layer, Lettering }
 import ./layout { Layout }
 import ./samples {
-  broadband_json, during_claim_json, layouts_json, tv_spot, tv_spot_with, with_extra,
+  broadband_json, during_claim_json, end_card_json, layouts_json, tv_spot, tv_spot_with, with_extra,
 }
 import ./span { Span }
 import ./units { max_frames }
@@ -12,6 +12,7 @@ import ./units { max_frames }
 const broadband_report: [u8] = embed "../examples/broadband.txt"
 const layouts_report: [u8] = embed "../examples/layouts.txt"
 const during_claim_report: [u8] = embed "../examples/during_claim.txt"
+const end_card_report: [u8] = embed "../examples/end_card.txt"
 
 fn with_tool(scene: fn()) {
   scenarios.run(main, autostart: false, files: [("ad.json", broadband_json.utf8_lossy())], scene)
@@ -283,5 +284,17 @@ test "during_claim may be false, and nothing but true or false" with scenarios {
     expect run_during_claim(`"yes"`)
       == refusal(`"channels[0].reading_time.during_claim": must be true or false`)
     expect run_during_claim("null") == refusal(`"channels[0].reading_time.during_claim": is null`)
+  })
+}
+
+test "a notice isn't read during a claim that's under an end card" with scenarios {
+  with_tool(() => {
+    input = end_card_json.utf8_lossy()
+    expect run_command("", input: input)
+      == CommandResult { exit_code: 1, stdout: end_card_report.utf8_lossy() }
+
+    report = json.parse(run_command("--json", input: input).stdout)
+    failures = report.at("versions").item(0).at("notices").item(0).at("failures")
+    expect failures.item(1).at("fault").json() == `{"kind":"claim_covered","layer":"card"}`
   })
 }

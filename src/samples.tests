@@ -54,6 +54,11 @@ pub fn with_extra(changes: Str) -> Campaign {
 // Its versions are tv's, which asks for the notice during its claim, and then web's.
 pub const during_claim_json: [u8] = embed "../examples/during_claim.json"
 
+// The same, but the offer runs on under a card. Its layers are the offer, the card and the terms.
+pub const end_card_json: [u8] = embed "../examples/end_card.json"
+
+pub fn end_card() -> Campaign { Campaign.parse(end_card_json) }
+
 // One version, which passes with no frame to spare. Its layers are the offer and then its terms.
 pub fn tv_spot() -> Campaign {
   source = `
