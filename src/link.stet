@@ -5,6 +5,8 @@ import json { Json }
 import ./entry { Entry, is_judged }
 import ./layer { Layer }
 import ./notice { NoticeReport, can_be_read, check_notice, read_notice_is_seen }
+import ./rect { Dot, Rect }
+import ./units { Frame }
 import ./version { Version }
 
 // Both are names of layers. With no claim, the notice is required in every version.
@@ -128,6 +130,34 @@ pub spec fn is_read_during_claims(report: NoticeReport, version: Version) -> Boo
       any layer in version.layers {
         layer.name == name and layer.shows_in(version.picture, version.timeline[position])
       }
+    }
+  }
+}
+
+// Whether the layer draws a dot in the picture that `front` doesn't paint over at full opacity.
+spec fn is_seen_past(layer: Layer, front: Layer, picture: Rect, frame: Frame) -> Bool {
+  layer.pose_at(frame) is some(pose) and any dot: Dot {
+    pose.box.has(dot)
+      and picture.has(dot)
+      and not (front.pose_at(frame) is some(lid) and lid.opacity == 100 and lid.box.has(dot))
+  }
+}
+
+// Whether no single layer hides all of a claim that's in the picture on this frame.
+spec fn is_uncovered(version: Version, name: Text, frame: Frame) -> Bool {
+  every at, layer in version.layers {
+    if layer.name == name and layer.shows_in(version.picture, frame) {
+      every front in version.layers[at + 1..] { is_seen_past(layer, front, version.picture, frame) }
+    }
+  }
+}
+
+// Whether the report's claims are uncovered on every frame that it counts as reading.
+pub spec fn is_read_with_claims_uncovered(report: NoticeReport, version: Version) -> Bool {
+  counted = report.longest_readable else return true
+  counted.last < version.timeline.size and every name in report.claims {
+    every position in counted.first..=counted.last {
+      is_uncovered(version, name, version.timeline[position])
     }
   }
 }

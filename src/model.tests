@@ -184,10 +184,25 @@ fn World.skips(self, during: Int?, at: Int) -> Bool {
   during is some(layer) and not @blocks[layer][@played()[at]].cells().has_any(@crop.cells())
 }
 
+// The notice's own problems, and one for each opaque layer that hides all of the claim in the crop.
+fn World.entry_problems(self, notice: Int, during: Int?, at: Int) -> Set<Text> {
+  var found = @problems(notice, at)
+  from = during else return found
+  frame = @played()[at]
+  seen = @blocks[from][frame].cells().intersection(@crop.cells())
+  for layer, path in @blocks {
+    if layer > from and path[frame].opacity == 100 and path[frame].cells().has_all(seen) {
+      found.add("claim_covered{layer}")
+    }
+  }
+
+  found
+}
+
 fn World.longest_read(self, notice: Int, during: Int?) -> Int {
   var longest = 0, streak = 0
   for at in 0..@played().size {
-    streak = if not @skips(during, at) and @problems(notice, at).is_empty() {
+    streak = if not @skips(during, at) and @entry_problems(notice, during, at).is_empty() {
       streak + 1
     } else {
       0
@@ -245,7 +260,7 @@ fn World.compare(self, notice: Int, report: NoticeReport, during: Int? = none) {
   expect reported == List.filled_by(played.size, at => if @skips(during, at) {
     Set<Text>()
   } else {
-    @problems(notice, at)
+    @entry_problems(notice, during, at)
   })
 }
 
@@ -535,11 +550,36 @@ fn random_blinking_world(seed: Int) -> World {
   world
 }
 
+// On some frames, another layer lies on a claim or under it, and fits it to within a pixel.
+fn random_carded_world(seed: Int) -> World {
+  var world = random_blinking_world(seed), rng = random.new(2000 + seed)
+  for (from, _) in world.links {
+    card = (from + 1 + rng.below(layer_count - 1)) % layer_count
+    first = rng.below(master_frames)
+    for frame in first..=first + rng.below(master_frames - first) {
+      under = world.blocks[from][frame]
+      overhang = List.filled_by(4, _ => [-1, 0, 0, 0, 1, 1][rng.below(6)])
+      world.blocks[card][frame] = Block {
+        x: under.x - overhang[0],
+        y: under.y - overhang[1],
+        width: max(1, under.width + overhang[0] + overhang[2]),
+        height: max(1, under.height + overhang[1] + overhang[3]),
+        opacity: [99, 100, 100, 100][rng.below(4)],
+      }
+    }
+  }
+
+  unseen = world.unseen_claims()
+  world.links.retain(((from, _)) => not unseen.has(from))
+  world
+}
+
 test "a channel with during_claim agrees with the model, and changes nothing for another" {
   set_time_limit(120s)
-  var passed = 0, turned = 0, sharing = 0
+  has_cards = each(false, true)
+  var passed = 0, turned = 0, sharing = 0, covered = 0
   for seed in 0..1000 {
-    world = random_blinking_world(seed)
+    world = if has_cards { random_carded_world(seed) } else { random_blinking_world(seed) }
 
     // One link in five has no claim.
     var links = List<(Int?, Int)>()
@@ -573,9 +613,11 @@ test "a channel with during_claim agrees with the model, and changes nothing for
       if version.passes and entries.any(((from, _)) => from is not none) { passed += 1 }
       if before[at].passes and not version.passes { turned += 1 }
       if entries.size > before[at].notices.size { sharing += 1 }
+      if json.encode(version.notices).contains("claim_covered") { covered += 1 }
     }
   }
 
   // The comparison only means something if all of these are common.
   expect passed >= 100 and turned >= 100 and sharing >= 100
+  if has_cards { expect covered >= 400 }
 }

@@ -11,8 +11,8 @@ import ./cut { Cut }
 import ./layer { Layer }
 import ./layout { by_hand, changes_to, lay_out }
 import ./link {
-  are_its_reports, check_links, is_read_during_claims, keeps_its_notices, reports_are_linked,
-  reports_keep_to_claims,
+  are_its_reports, check_links, is_read_during_claims, is_read_with_claims_uncovered,
+  keeps_its_notices, reports_are_linked, reports_keep_to_claims,
 }
 import ./notice { NoticeReport }
 import ./reading { TextSize, allows_for_script, has_unspaced_script, is_long_enough }
@@ -142,7 +142,9 @@ spec fn suits_its_script(report: NoticeReport, campaign: Campaign, choice: Choic
 
 spec fn VersionReport.keeps_to_claims(self, campaign: Campaign, choice: Choice) -> Bool {
   version = version_for(campaign, choice.channel, choice.crop, choice.cut)
-  every report in @notices { is_read_during_claims(report, version) }
+  every report in @notices {
+    is_read_during_claims(report, version) and is_read_with_claims_uncovered(report, version)
+  }
 }
 
 // Whether the layer ever draws a dot that someone watching the whole master would be shown.
@@ -188,6 +190,7 @@ pub fn check_campaign(campaign: Campaign) -> Report {
   }
 
   // Where a channel asks for it, a frame without a claim never counts toward reading its notice.
+  // Nor does one on which an opaque layer hides the whole claim.
   claim if succeeds {
     every at, version in result.versions {
       if version.during_claim { version.keeps_to_claims(campaign, all_choices(campaign)[at]) }
