@@ -4,7 +4,7 @@ import ./campaign { Campaign }
 import ./layer { Layer }
 import ./layout { Layout }
 import ./link { Link }
-import ./samples { during_claim_json }
+import ./samples { during_claim_json, end_card }
 import ./smallprint { Report, check_campaign }
 import ./summary { summarize }
 import ./track { Keyframe }
@@ -116,4 +116,99 @@ test "a claim's frames are those that the version's layouts leave it" {
     == ["PASS (with longer)", "terms (during offer): takes 100 frames, readable for 100 (250-349)"]
   expect lines_for(each("tv", "web"), with_offer_changed(`"hidden": true`))
     == ["PASS (with longer)", "no notice is required"]
+}
+
+fn end_card_with_terms_from(first: Int) -> Campaign {
+  var campaign = end_card()
+  campaign.master.layers[2].first = first
+  campaign
+}
+
+test "reading stops on the frame when a card hides the claim" {
+  expect lines_for("tv", end_card_with_terms_from(150))
+    == ["PASS", "terms (during offer): takes 100 frames, readable for 100 (150-249)"]
+  expect lines_for("tv", end_card_with_terms_from(151)) == [
+    "FAIL",
+    "terms (during offer): takes 100 frames, readable for 99 (151-249), needs 1 more",
+    "frames 100-150: not shown",
+    "frames 250-374: claim covered by card",
+  ]
+
+  var fading = end_card_with_terms_from(160)
+  fading.master.layers[1].keyframes.opacity = [
+    Keyframe { frame: 250, value: 0 },
+    Keyframe { frame: 260, value: 100 },
+  ]
+  expect lines_for("tv", fading)
+    == ["PASS", "terms (during offer): takes 100 frames, readable for 100 (160-259)"]
+}
+
+test "a card only has to fit the part of the claim that's in the crop" {
+  var exact = end_card(), cropped = end_card()
+  exact.master.layers[1] = Layer { ..exact.master.layers[0], name: "card", first: 250 }
+  cropped.master.layers[0].x = 300
+  cropped.master.layers[1] = Layer { ..cropped.master.layers[1], x: 420, width: 1080 }
+  expect check_campaign(each(exact, cropped)) == check_campaign(end_card())
+}
+
+const read_on_card = "terms (during offer): takes 100 frames, readable for 125 (250-374)"
+
+test "a claim counts unless one opaque layer in front covers all of it" {
+  var campaign = end_card()
+  [offer, card, terms] = end_card().master.layers else panic("there are three")
+  layers: List<Layer> = each(
+    [offer, Layer { ..card, x: 700.001 }, terms],
+    [offer, Layer { ..card, opacity: 99.999 }, terms],
+    [card, offer, terms],
+    [
+      offer,
+      Layer { ..card, width: 960 },
+      Layer { ..card, name: "right", x: 960, width: 960 },
+      terms,
+    ],
+  )
+  campaign.master.layers = layers
+  expect lines_for("tv", campaign) == ["PASS", read_on_card]
+}
+
+test "a card that a layout hides covers no claim" {
+  source = `{"name": "bare", "layers": [{"name": "card", "hidden": true}]}`
+  campaign = Campaign { ..end_card(), layouts: [json.decode_strict<Layout>(source)] }
+  expect lines_for("tv", campaign) == ["PASS (with bare)", read_on_card]
+}
+
+test "a claim that's covered throughout is still kept, and each layer that hides it is named" {
+  var campaign = end_card()
+  campaign.cuts[0].segments[0].first = 250
+  campaign.master.layers.insert(2, Layer { ..campaign.master.layers[1], name: "wipe", first: 300 })
+  expect lines_for("tv", campaign) == [
+    "FAIL",
+    "terms (during offer): takes 100 frames, never readable, needs 100 more",
+    "frames 0-124 (master 250-374): claim covered by card",
+    "frames 50-124 (master 300-374): claim covered by wipe",
+  ]
+  expect lines_for("web", campaign)
+    == ["PASS", "terms (for offer): takes 100 frames, readable for 125 (0-124)"]
+}
+
+test "a covered claim is given beside the notice's own faults, in that claim's entry alone" {
+  var campaign = end_card_with_terms_from(270)
+  campaign.links.push(Link { notice: "terms" })
+  expect lines_for("tv", campaign) == [
+    "FAIL",
+    "terms (during offer): takes 100 frames, never readable, needs 100 more",
+    "frames 100-269: not shown",
+    "frames 250-374: claim covered by card",
+    "terms (always required): takes 100 frames, readable for 105 (270-374)",
+  ]
+}
+
+test "a notice's box can hide its own claim" {
+  var campaign = terms_from(0)
+  campaign.master.layers[0] = Layer { ..campaign.master.layers[0], y: 900, height: 150 }
+  expect lines_for("tv", campaign) == [
+    "FAIL",
+    "terms (during offer): takes 100 frames, never readable, needs 100 more",
+    "frames 100-249: claim covered by terms",
+  ]
 }

@@ -1,16 +1,16 @@
 // Gathers a notice's faults into ranges of frames.
 import ./cut { are_master_spans, master_spans }
-import ./entry { Entry, is_judged, judged_frames }
+import ./entry { Entry, entry_faults, find_claim_layers, has_entry_fault, is_judged, judged_frames }
 import ./span { Span }
 import ./units { Frame }
-import ./version { Fault, Version, has_fault }
+import ./version { Fault, Version }
 
 // A range of the cut's frames that share a fault, and where to find those frames in the master.
 pub data Failure { fault: Fault, frames: Span, master_frames: List<Span> }
 
 // A frame that's skipped has no faults.
 spec fn counts_against(version: Version, entry: Entry, position: Size, fault: Fault) -> Bool {
-  is_judged(version, entry, position) and has_fault(version, entry.notice, position, fault)
+  is_judged(version, entry, position) and has_entry_fault(version, entry, position, fault)
 }
 
 // Whether the fault holds on all of the failure's frames and on neither of those beside them, and
@@ -103,6 +103,7 @@ fn gather_faults(version: Version, entry: Entry) -> FaultSpans {
   }
 
   judged = judged_frames(version, entry)
+  claim_layers = find_claim_layers(version, entry)
   var spans_by_fault = Map<Fault, List<Span>>()
   for position in 0..version.timeline.size {
     // The ranges hold just the faults of the frames so far.
@@ -114,7 +115,8 @@ fn gather_faults(version: Version, entry: Entry) -> FaultSpans {
     }
 
     if not judged[position] { continue }
-    record_faults(edit spans_by_fault, version.faults(entry.notice, position), position)
+    faults = entry_faults(version, entry, claim_layers, position)
+    record_faults(edit spans_by_fault, faults, position)
   }
 
   spans_by_fault

@@ -86,3 +86,15 @@ internal fn Layer.shows_in(self, area: Rect, frame: Frame) -> Bool {
 
   @pose_at(frame) is some(pose) and pose.box.overlaps(area)
 }
+
+// Whether the layer is opaque, and its box takes in all of `area`.
+internal fn Layer.blots_out(self, area: Rect, frame: Frame) -> Bool {
+  claim if area.has_area() {
+    result
+      == (@pose_at(frame) is some(drawn) and drawn.opacity == 100 and every dot: Dot {
+        if area.has(dot) { drawn.box.has(dot) }
+      })
+  }
+
+  @pose_at(frame) is some(pose) and pose.opacity == 100 and pose.box.contains(area)
+}

@@ -2,7 +2,7 @@
 part proofs/link
 
 import json { Json }
-import ./entry { Entry, is_judged }
+import ./entry { Entry, is_entry_readable, is_judged }
 import ./layer { Layer }
 import ./notice { NoticeReport, can_be_read, check_notice, read_notice_is_seen }
 import ./rect { Dot, Rect }
@@ -145,6 +145,7 @@ spec fn is_seen_past(layer: Layer, front: Layer, picture: Rect, frame: Frame) ->
 
 // Whether no single layer hides all of a claim that's in the picture on this frame.
 spec fn is_uncovered(version: Version, name: Text, frame: Frame) -> Bool {
+  opaque
   every at, layer in version.layers {
     if layer.name == name and layer.shows_in(version.picture, frame) {
       every front in version.layers[at + 1..] { is_seen_past(layer, front, version.picture, frame) }

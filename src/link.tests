@@ -2,6 +2,7 @@ import tasks
 import ./cut { Timeline }
 import ./layer { Layer }
 import ./samples { offer, terms, version_of }
+import ./units { Percent }
 
 const offer_needs_terms = Link { claim_layer: "offer", notice: "terms" }
 
@@ -114,8 +115,18 @@ test "memory doesn't grow with layers times frames, whatever the layers are for"
 // A byte for each claim on each frame would be 2 MB.
 test "memory doesn't grow with claims times frames, when each claim has its own entry" {
   set_time_limit(120s)
+
+  // The claims lie on one another, so if they're opaque, each hides the one before it.
+  (opacity, expected) = each((99, 100), (100, 1))
   passed = tasks.isolated(limits: tasks.Limits { memory: 1 << 20 }, () => {
-    claims = List.filled_by(100, at => Layer { ..offer, name: "{at}", first: at, last: at + 3 })
+    claims = List.filled_by(100, at => Layer {
+      ..offer,
+      name: "{at}",
+      opacity: Percent(opacity),
+      first: at,
+      last: at + 3,
+    })
+
     layers = claims + [terms]
     var version = version_of(layers, List.filled_by(20_000, at => at))
     version.reading_time.during_claim = true
@@ -123,5 +134,5 @@ test "memory doesn't grow with claims times frames, when each claim has its own 
     check_links(version, links).count(report => report.passes())
   })
 
-  expect passed == 100
+  expect passed == expected
 }

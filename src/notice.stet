@@ -1,6 +1,8 @@
 // Steps through a version's frames, and says whether one notice can be read for long enough.
 import json { Json }
-import ./entry { Entry, is_judged, judged_frames }
+import ./entry {
+  Entry, entry_faults, find_claim_layers, is_entry_readable, is_judged, judged_frames,
+}
 import ./failure { Failure, are_all_failures, are_in_order, find_failures }
 import ./reading { TextSize, is_long_enough }
 import ./span { Span, is_run, longest_run }
@@ -28,7 +30,7 @@ pub fn NoticeReport.readable_frames(self) -> Int {
 spec fn is_readable_throughout(version: Version, entry: Entry, span: Span) -> Bool {
   opaque
   span.last < version.timeline.size and every position in span.first..=span.last {
-    is_judged(version, entry, position) and is_readable(version, entry.notice, position)
+    is_judged(version, entry, position) and is_entry_readable(version, entry, position)
   }
 }
 
@@ -101,9 +103,10 @@ pub fn check_notice(version: Version, entry: Entry, take claims: List<Text>) -> 
 
   required = required_frames(version, entry.notice)
   judged = judged_frames(version, entry)
+  claim_layers = find_claim_layers(version, entry)
   readable = List.filled_by(
     version.timeline.size,
-    at => judged[at] and version.faults(entry.notice, at).is_empty(),
+    at => judged[at] and entry_faults(version, entry, claim_layers, at).is_empty(),
   )
   prove every span: Span {
     is_run(readable, span) == is_readable_throughout(version, entry, span)

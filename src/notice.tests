@@ -75,7 +75,8 @@ test "frames without the claim aren't timed, and are in no failing range" {
 
 test "a faint, covered or mostly cropped claim is in the picture, and one at the edge isn't" {
   expect during_offer([terms, Layer { ..offer, opacity: 0.001 }]).passes()
-  expect during_offer([terms, offer, Layer { ..offer, name: "lid" }]).passes()
+  expect during_offer([terms, offer, Layer { ..offer, name: "lid" }]).ranges()
+    == [(:claim_covered(Obstruction { layer: "lid" }), 0, 9)]
   expect during_offer([terms, Layer { ..offer, x: 99.999 }]).passes()
   expect during_offer([terms, Layer { ..offer, x: 100 }]).longest_readable is none
 }

@@ -69,5 +69,6 @@ fn describe_fault(fault: Fault) -> Text {
     :cropped => "cut off by the crop"
     :in_margin => "in the channel's margin"
     :covered(obstruction) => "covered by {obstruction.layer}"
+    :claim_covered(obstruction) => "claim covered by {obstruction.layer}"
   }
 }

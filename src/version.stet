@@ -18,7 +18,15 @@ pub data Version {
 }
 
 // A reason that a notice can't be read on a frame.
-pub type Fault = absent | too_small | moving | faint | cropped | in_margin | covered(Obstruction)
+pub type Fault =
+  | absent
+  | too_small
+  | moving
+  | faint
+  | cropped
+  | in_margin
+  | covered(Obstruction)
+  | claim_covered(Obstruction)  // Only for a notice that has to be read during its claim.
 
 // This names the layer that's in the way.
 pub data Obstruction { layer: Text }
@@ -73,7 +81,7 @@ pub spec fn has_fault(version: Version, notice: Size, position: Size, fault: Fau
   picture = version.picture
   pose = layer.pose_at(frame) else return fault is :absent
   match fault {
-    :absent => false
+    :absent | :claim_covered(_) => false
     :too_small => not limits.is_large_enough(layer, pose.box, picture)
     :moving => position > 0
       and layer.pose_at(version.timeline[position - 1]) is some(before)
@@ -146,4 +154,46 @@ pub fn Version.faults(self, notice: Size, position: Size) -> List<Fault> {
   }
 
   faults
+}
+
+// Whether `above` is opaque, and lies over all of the claim that's in the picture.
+spec fn hides(version: Version, above: Layer, claim_layer: Size, position: Size) -> Bool {
+  frame = version.timeline[position]
+  version.layers[claim_layer].pose_at(frame) is some(pose)
+    and pose.box.part_in(version.picture) is some(seen)
+    and above.blots_out(seen, frame)
+}
+
+pub spec fn is_claim_covered(version: Version, claim_layer: Size, position: Size) -> Bool {
+  opaque
+  any above in version.layers[claim_layer + 1..] { hides(version, above, claim_layer, position) }
+}
+
+// Whether this fault names a layer that's in front of the claim, and hides it on a frame.
+pub spec fn has_claim_fault(
+  version: Version,
+  claim_layer: Size,
+  position: Size,
+  fault: Fault,
+) -> Bool {
+  opaque
+  fault is :claim_covered(obstruction) and any above in version.layers[claim_layer + 1..] {
+    above.name == obstruction.layer and hides(version, above, claim_layer, position)
+  }
+}
+
+// Returns a fault for each layer that hides the claim by itself on one frame.
+pub fn Version.claim_faults(self, claim_layer: Size, position: Size) -> List<Fault> {
+  require claim_layer < @layers.size, position < @timeline.size
+  claim result.is_empty() != is_claim_covered(self, claim_layer, position)
+  claim every fault: Fault {
+    result.has(fault) == has_claim_fault(self, claim_layer, position, fault)
+  }
+
+  pose = @pose(claim_layer, position) else return []
+  seen = pose.box.part_in(@picture) else return []
+  @layers[claim_layer + 1..].filter_map(above => {
+    if not above.blots_out(seen, @timeline[position]) { return none }
+    Fault.claim_covered(Obstruction { layer: above.name })
+  })
 }

@@ -173,7 +173,9 @@ proof fn other_links_add_nothing(
 internal proof fn reports_keep_to_claims(reports: [NoticeReport], version: Version, links: [Link]) {
   require are_its_reports(reports, version, links)
   claim every at, report in reports {
-    if version.reading_time.during_claim { is_read_during_claims(report, version) }
+    if version.reading_time.during_claim {
+      is_read_during_claims(report, version) and is_read_with_claims_uncovered(report, version)
+    }
   } by {
     report_keeps_to_claim(
       report,
@@ -193,6 +195,22 @@ proof fn report_keeps_to_claim(
   require version.reading_time.during_claim, entry.notice < version.layers.size
   require report.describes(version, entry), names_its_claims(report, version, links, entry)
   claim is_read_during_claims(report, version)
+  claim is_read_with_claims_uncovered(report, version)
 
   prove every name in report.claims { report.claims.has(name) and entry.during == name }
+  prove every name: Text {
+    every position, frame in version.timeline {
+      if entry.during == name and is_entry_readable(version, entry, position) {
+        is_uncovered(version, name, frame)
+      }
+    }
+  } by {
+    read_claim_is_uncovered(version, entry, name, position)
+  }
+}
+
+proof fn read_claim_is_uncovered(version: Version, entry: Entry, name: Text, position: Size) {
+  require entry.notice < version.layers.size, position < version.timeline.size
+  require entry.during == name, is_entry_readable(version, entry, position)
+  claim is_uncovered(version, name, version.timeline[position])
 }
