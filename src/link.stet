@@ -196,6 +196,13 @@ fn Link.applies_to(self, version: Version) -> Bool {
   false
 }
 
+// Covering a claim never frees a version from its notice, whatever layers are added and wherever.
+pub proof fn more_layers_free_no_notice(version: Version, covered: Version, link: Link) {
+  require covered.picture == version.picture, covered.timeline == version.timeline
+  require every layer in version.layers { covered.layers.has(layer) }
+  claim if applies(link, version) { applies(link, covered) }
+}
+
 // Checks each notice that the version requires, from back to front.
 pub fn check_links(version: Version, links: [Link]) -> List<NoticeReport> {
   claim are_its_reports(result, version, links)

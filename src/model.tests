@@ -4,6 +4,7 @@ import json
 import random
 import ./campaign { Campaign, Channel, Crop }
 import ./cut { Cut }
+import ./layer { Layer }
 import ./layout { Layout }
 import ./link { Link }
 import ./notice { NoticeReport }
@@ -620,4 +621,26 @@ test "a channel with during_claim agrees with the model, and changes nothing for
   // The comparison only means something if all of these are common.
   expect passed >= 100 and turned >= 100 and sharing >= 100
   if has_cards { expect covered >= 400 }
+}
+
+test "a card over the whole picture, at any depth, drops no entry and helps none" {
+  set_time_limit(120s)
+  for seed in 0..200 {
+    var campaign = Campaign.parse(random_blinking_world(seed).campaign_json())
+    campaign.channels.push(Channel { ..campaign.channels[0], name: "during" })
+    campaign.channels[1].reading_time.during_claim = true
+    before = check_campaign(campaign).versions.flat_map(version => version.notices)
+
+    card = Layer { name: "card", x: 0, y: 0, width: 100, height: 100 }
+    for depth in 0..=layer_count {
+      var covered = copy campaign
+      covered.master.layers.insert(depth, card)
+      after = check_campaign(covered).versions.flat_map(version => version.notices)
+      expect after.size == before.size
+      for at, entry in after {
+        expect entry.notice == before[at].notice and entry.claims == before[at].claims
+        expect entry.extra_frames >= before[at].extra_frames
+      }
+    }
+  }
 }

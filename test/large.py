@@ -79,7 +79,21 @@ def check_during_claims(frames, props):
         assert len(entry["failures"]) == covered, entry
 
 
+def check_covered_claim(frames, props):
+    """The props drift together, so each of the others hides the first on every frame."""
+    source = campaign(frames, props, crops=1, cuts=1, channels=1)
+    source["channels"][0]["reading_time"]["during_claim"] = True
+    source["crops"][0]["width"] = 1920
+    run = subprocess.run([os.environ["PROGRAM"]], input=json.dumps(source), text=True,
+                         capture_output=True)
+    assert run.returncode == 1, run.stderr
+    assert run.stdout.splitlines()[2:-1] == [
+        *(f"    frames 0-{frames - 1}: claim covered by prop {n}" for n in range(1, props)),
+        f"    frame {frames // 2}: covered by logo"], run.stdout
+
+
 check(frames=1_000_000, props=20)
+check_covered_claim(frames=1_000_000, props=10)
 check_during_claims(frames=1_000_000, props=100)
 check(frames=3000, props=200, crops=5, cuts=5, channels=4)
 assert run_late_claim(1919.999) == (0, "")
