@@ -16,6 +16,8 @@
 10. If layouts leave a linked claim nowhere in the master's picture, and I haven't marked it hidden, I never get a report.
 11. On a channel with `during_claim`, a frame without the claim never counts toward reading that claim's notice.
 12. One channel's `during_claim` never changes another channel's answers.
+13. On a channel with `during_claim`, a frame on which one opaque layer hides the whole claim never counts toward reading that claim's notice.
+14. Covering a claim never frees a version from its notice.
 
 ## Other rules
 - Without `during_claim`, a notice may be read anywhere in the version. It needn't be on screen at the same time as its claim.

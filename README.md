@@ -77,12 +77,14 @@ A notice may normally be read anywhere in the version. A channel that wants it o
 
 Such a channel requires the same notices, and they take the same time, but:
 
-- A notice is judged only on the cut's frames that have its claim in the picture. Any part of the claim inside the crop is enough, as the version's layouts leave it, however faint, and even if it's covered.
+- A notice is judged only on the cut's frames that have its claim in the picture. Any part of the claim inside the crop is enough, as the version's layouts leave it.
 - The other frames aren't timed, and are in no failing range. So a gap in the claim breaks a readable stretch, and a claim that's too brief can fail its notice with no range at all.
-- A notice that several kept claims share has an entry for each, and all must pass. They follow the order of the links, and a repeated link adds none. Each can take as long to check as a separate notice would.
+- A frame isn't readable if one layer in front of the claim, at an opacity of 100, covers all of the claim that's inside the crop. An exact fit is enough, and any layer counts as its whole box, even the notice or another with text. Such frames fail as `claim covered by card`, beside any other faults, with ranges for each such layer, as in [this campaign](examples/end_card.json)'s [report](examples/end_card.txt). A covered claim still requires its notice.
+- A claim that's faint, partly covered, or covered only by several layers together counts as seen. So a pass doesn't mean that a viewer could make the claim out.
+- A notice that several kept claims share has an entry for each, and all must pass. They follow the order of the links, and a repeated link adds none. Each can take as long to check as a separate notice would, and also looks at every layer in front of its claim.
 - A link with no claim has an entry of its own, which is judged on the whole cut and says `always required`.
 
-In JSON and in the library, every version has `during_claim`. Where it's true, each entry in `notices` has its one claim in `claims`, or none.
+In JSON and in the library, every version has `during_claim`. Where it's true, each entry in `notices` has its one claim in `claims`, or none. A covered claim is a fault of the kind `claim_covered`, with its `layer`.
 
 ## Layouts
 
@@ -155,11 +157,11 @@ The proofs are about the library's `check_campaign`, from the `Campaign` that it
   - Every linked claim is in the master's picture on some frame. It still is after each version's layouts, unless they hide it.
 - **Versions.** The report lists each version once, in order, with its own names and layouts. Each is checked with its own layers, crop and channel's rules, at the master's frame rate, and with its whole cut. What other channels ask for doesn't change its report.
 - **Layouts.** Each of a layer's values comes from the last change that gives it, or else from the master. A plain value drops earlier keyframes, and a hidden layer draws nothing. A version gets the same answers as from a master written that way by hand, and a layout that it doesn't use doesn't change them.
-- **Notices.** A version requires a notice if it keeps a claim that's linked to it, or if a link to it has no claim. It reports just those notices, from back to front. Without `during_claim`, each has one entry, which lists its kept claims and is judged on the whole cut.
-- **During the claim.** With `during_claim`, a notice has one entry for each kept claim, and one if a link has no claim, in the order of the links. A claim's entry is judged on just the frames that have the claim in the picture. So such a version passes only if each kept claim is in the picture while its notice is read. That doesn't prove that a viewer sees them together, since the claim may be covered or very faint.
+- **Notices.** A version requires a notice if it keeps a claim that's linked to it, or if a link to it has no claim. Covering a claim doesn't change that. A version reports just those notices, from back to front. Without `during_claim`, each has one entry, which lists its kept claims and is judged on the whole cut.
+- **During the claim.** With `during_claim`, a notice has one entry for each kept claim, and one if a link has no claim, in the order of the links. A claim's entry is judged on just the frames that have the claim in the picture. So such a version passes only if each kept claim is in the picture while its notice is read, and no one opaque layer then hides all of it. That doesn't prove that a viewer sees them together, since the claim may be very faint, partly covered, or covered by several layers together.
 - **Keyframes.** Between two keyframes, a value follows the first one's easing, and never overshoots. It holds before the first keyframe and after the last. A layer's opacity and edges are rounded to the nearest thousandth.
 - **Geometry.** Two boxes overlap exactly when they share some area. A notice is inside the crop, or clear of the margins, exactly when its whole box is. It's large enough exactly when its letters, scaled with the box's width and with its height, reach the limit both ways. It's still enough exactly when the box's four corners, as rounded, keep to the speed limit. It also counts as still on a cut's first frame, and on a frame when it enters the picture.
-- **Frames.** A frame that's judged counts as readable exactly when the conditions on size, movement, opacity, cropping, margins and overlap all hold at once.
+- **Frames.** A frame that's judged counts as readable exactly when the conditions on size, movement, opacity, cropping, margins and overlap all hold at once, and no one opaque layer hides the whole of a claim that it has to be read during.
 - **Reading time.** It's the fewest whole frames that give the time the channel asks for, for all of the words and characters that are found in the version's own text. A notice that's found to have Han, Thai or another of the eight scripts above is never timed by its words alone.
 - **Verdicts.** An entry passes exactly when one unbroken stretch of readable frames lasts for the reading time. A version passes when all of its entries do, and a campaign when all of its versions do. However lax the channel, no version passes if it keeps a claim whose notice is never in the picture.
 - **Failures.** The report gives the longest readable stretch, or the earliest in a tie. A failing entry's extra frames are just enough to bring that stretch up to the reading time. Its ranges give every fault and obstructing layer on the frames that are judged, and nothing else. Each range is as long as it can be, is listed once and in order, and gives the right frames of the master. No layer outside the picture is named as in the way.
