@@ -3,11 +3,13 @@ import server/scenarios { CommandResult, run_command, start_command }
 import ./campaign { Channel }
 import ./layer { Layer, Lettering }
 import ./layout { Layout }
+import ./limits { Limits }
 import ./samples {
-  broadband_json, during_claim_json, end_card_json, layouts_json, tv_spot, tv_spot_with, with_extra,
+  broadband_json, during_claim_json, end_card, end_card_json, layouts_json, tv_spot, tv_spot_with,
+  with_extra,
 }
 import ./span { Span }
-import ./units { max_frames }
+import ./units { PositiveLength, max_frames }
 
 const broadband_report: [u8] = embed "../examples/broadband.txt"
 const layouts_report: [u8] = embed "../examples/layouts.txt"
@@ -296,5 +298,39 @@ test "a notice isn't read during a claim that's under an end card" with scenario
     report = json.parse(run_command("--json", input: input).stdout)
     failures = report.at("versions").item(0).at("notices").item(0).at("failures")
     expect failures.item(1).at("fault").json() == `{"kind":"claim_covered","layer":"card"}`
+  })
+}
+
+// Runs the command on the end card, with these fields as web's limits.
+fn run_with_limits(fields: Str, letters: PositiveLength) -> CommandResult {
+  var campaign = end_card()
+  campaign.channels[1].limits = json.decode_strict<Limits>("\{{fields}}")
+  if edit campaign.master.layers[2].text is some(text) { text.height = letters }
+  run_on(campaign)
+}
+
+test "a limit that's written as a fraction is refused by name" with scenarios {
+  (fields, name) = each(
+    (`"min_text_height": 0.025`, "min_text_height"),
+    (`"min_text_height": 0.499`, "min_text_height"),
+    (`"min_text_height": 2.5, "min_opacity": 0.8`, "min_opacity"),
+    (`"min_text_height": 2.5, "min_opacity": 1`, "min_opacity"),
+    (`"min_text_height": 2.5, "margins": {"bottom": 0.1}`, "margins"),
+  )
+  with_tool(() => {
+    expect run_with_limits(fields, letters: 1)
+      == refusal("the channel \"web\" needs {name} in percent, not as a fraction")
+  })
+}
+
+test "the smallest percentages are accepted, and so is 0" with scenarios {
+  fields = each(
+    `"min_text_height": 0.5, "min_opacity": 1.001, "max_speed": 0.1, `
+      + `"margins": {"top": 0, "bottom": 0.5}`,
+    `"min_text_height": 0, "min_opacity": 0`,
+  )
+  with_tool(() => {
+    expect run_with_limits(fields, letters: 30)
+      == CommandResult { exit_code: 1, stdout: end_card_report.utf8_lossy() }
   })
 }
