@@ -3,6 +3,7 @@ import ./limits { Margins }
 import ./samples { broadband, broadband_json, layouts_json, tv_spot }
 import ./span { Span }
 import ./track { Keyframe }
+import ./units { Percent, Thousandths }
 
 // Returns what's wrong with the example after a change to it.
 fn complaint(change: fn(edit Campaign)) -> Text? {
@@ -223,6 +224,38 @@ test "margins have to leave some room" {
   side = each(`"top": `, `"left": `)
   expect parse_edited(side + "5", side + "94.999") succeeds
   expect parse_edited(side + "5", side + "95") fails json.Error { .. }
+}
+
+table Share | named: Str        | least: Percent {
+  letters   | "min_text_height" | 0.5
+  top       | "margins"         | 0.5
+  right     | "margins"         | 0.5
+  bottom    | "margins"         | 0.5
+  left      | "margins"         | 0.5
+  opacity   | "min_opacity"     | 1.001
+  speed     | "max_speed"       | 0.001
+}
+
+test "each limit is refused at just the values between 0 and its least" {
+  share = each(Share.all)
+  expected = "the channel \"social\" needs {share.named} in percent, not as a fraction"
+  for units in 0..=1100 {
+    value = Percent(Thousandths.units(units))
+    found = complaint(c => {
+      edit limits = c.channels[1].limits
+      match share {
+        :letters => limits.min_text_height = value
+        :top => limits.margins = Margins { top: value }
+        :right => limits.margins = Margins { right: value }
+        :bottom => limits.margins = Margins { bottom: value }
+        :left => limits.margins = Margins { left: value }
+        :opacity => limits.min_opacity = value
+        :speed => limits.max_speed = value
+      }
+    })
+
+    if 0 < value < share.least { expect found == expected } else { expect found is none }
+  }
 }
 
 test "a channel's defaults are those in the README" {

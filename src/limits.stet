@@ -30,6 +30,16 @@ spec fn reaches(length: Int, share: Percent, whole: Int) -> Bool {
   length * 100 * 1000 >= share.units * whole
 }
 
+// Whether each limit is either off or rules something out: letters or a gap of 5 pixels in 1,080,
+// or an opacity of 1%.
+pub spec fn Limits.are_off_or_in_force(self) -> Bool {
+  Margins { top, right, bottom, left } = @margins
+  (@min_opacity == 0 or @min_opacity > 1)
+    and every share in [@min_text_height, top, right, bottom, left] {
+      share == 0 or not reaches(5, share, 1080)
+    }
+}
+
 // Letters stretch with their layer's box, and the direction that's squeezed more decides their
 // size.
 internal fn Limits.is_large_enough(self, layer: Layer, box: Rect, picture: Rect) -> Bool {

@@ -197,6 +197,11 @@ pub fn check_campaign(campaign: Campaign) -> Report {
     }
   }
 
+  // A limit that's so slight that anything would meet it never gets a report.
+  claim if succeeds {
+    every channel in campaign.channels { channel.limits.are_off_or_in_force() }
+  }
+
   // A claim that's nowhere in the master never gets a report, since its notice would go unchecked.
   claim if succeeds {
     every link in campaign.links {
