@@ -59,6 +59,7 @@ Numbers are exact, with up to three decimal places, and between keyframes a laye
 A campaign is refused, and gets no report, if it has any of these before its layouts are applied:
 
 - Unknown fields, unknown or repeated names, or a crop or cut that no channel runs.
+- A limit that looks like a fraction, such as 0.025 for 2.5%. That's a `min_text_height` or a margin above 0 and below 0.5, or a `min_opacity` above 0 and at most 1. A limit of 0 is accepted.
 - A notice whose text is blank or taller than its box.
 - A linked notice with even one visible character in the Han, Hiragana, Katakana, Thai, Lao, Khmer, Myanmar or Tibetan script, and any channel with no `characters_per_minute`, whichever crops and cuts it runs. Text in other scripts can be timed by its words, however long they are.
 - A linked claim that's never in the master's picture. Any part of it on any one frame is enough, however faint, and even if it's covered, but touching the edge from outside isn't. A claim that only your crops or cuts leave out is accepted, and a notice that's never shown gets a failing report.
@@ -154,6 +155,7 @@ The proofs are about the library's `check_campaign`, from the `Campaign` that it
 - **Refusals.** A campaign is refused exactly when its parts don't fit together. In one that's accepted:
   - No two parts of a kind share a name, and every link names real layers.
   - Every crop and cut is inside the master, and every crop, cut and layout is in some version.
+  - Every `min_text_height` and margin is 0 or at least 0.5, and every `min_opacity` is 0 or above 1.
   - Every linked claim is in the master's picture on some frame. It still is after each version's layouts, unless they hide it.
 - **Versions.** The report lists each version once, in order, with its own names and layouts. Each is checked with its own layers, crop and channel's rules, at the master's frame rate, and with its whole cut. What other channels ask for doesn't change its report.
 - **Layouts.** Each of a layer's values comes from the last change that gives it, or else from the master. A plain value drops earlier keyframes, and a hidden layer draws nothing. A version gets the same answers as from a master written that way by hand, and a layout that it doesn't use doesn't change them.

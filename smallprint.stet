@@ -65,6 +65,7 @@ pub type Fault = version.Fault
 pub type Obstruction = version.Obstruction
 pub type Mistake = campaign.Mistake
 pub type Part = campaign.Part
+pub type LimitName = limits.LimitName
 pub type VersionName = campaign.VersionName
 
 // Checks every version. Fails if the campaign's parts don't fit together.

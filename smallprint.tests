@@ -20,6 +20,12 @@ test "a campaign can be built, and its report read, by the public names alone" {
     == [Failure { fault: :absent, frames: opening, master_frames: [opening] }]
   expect check_campaign(Campaign { ..built, cuts: [] }) fails Mistake.none_given(:cut)
 
+  lax = Channel { ..web, limits: Limits { min_text_height: 0.05 } }
+  expect check_campaign(Campaign { ..built, channels: [lax] }) fails Mistake.fractional_limit(
+    "web",
+    LimitName.min_text_height,
+  )
+
   sooner = Change {
     name: "terms",
     first: 0,

@@ -6,7 +6,7 @@ import ./change { Change, Draft, draft_of, is_hidden_by }
 import ./cut { Cut }
 import ./layer { Layer }
 import ./layout { Layout, by_hand, changes_by_layer, changes_to, is_listed }
-import ./limits { Limits }
+import ./limits { LimitName, Limits }
 import ./link { Link }
 import ./reading { ReadingTime, TextSize, has_unspaced_script }
 import ./rect { Rect }
@@ -125,6 +125,7 @@ pub type Mistake =
   | unused(Part, Text)
   | outside_master(Part, Text)
   | idle_channel(Text)
+  | fractional_limit(Text, LimitName)
   | notice_without_text(Text)
   | overflowing_notice(Text)
   | own_notice(Text)
@@ -145,6 +146,8 @@ pub fn Mistake.message(self) -> Text {
     :unused(part, name) => "no channel runs the {part.name} \"{name}\", so it wouldn't be checked"
     :outside_master(part, name) => "the {part.name} \"{name}\" reaches outside the master"
     :idle_channel(name) => "the channel \"{name}\" needs at least one crop and one cut"
+    :fractional_limit(channel, limit) =>
+      "the channel \"{channel}\" needs {limit.name} in percent, not as a fraction"
     :notice_without_text(name) => "the notice \"{name}\" has no text"
     :overflowing_notice(name) => "the notice \"{name}\" has letters that are taller than its box"
     :own_notice(name) => "the claim \"{name}\" can't be its own notice"
@@ -219,6 +222,7 @@ spec fn all_count_characters(channels: [Channel]) -> Bool {
 
 spec fn is_valid_channel(campaign: Campaign, channel: Channel) -> Bool {
   has_versions(campaign, channel)
+    and channel.limits.are_in_percent()
     and (every name in channel.crops else [] { campaign.crops.any(crop => crop.name == name) })
     and (every name in channel.cuts else [] { campaign.cuts.any(cut => cut.name == name) })
 }
@@ -341,6 +345,10 @@ fn Campaign.validate_channel(self, channel: Channel) {
   runs_something =
     @crops.any(crop => channel.runs_crop(crop)) and @cuts.any(cut => channel.runs_cut(cut))
   if not runs_something { fail Mistake.idle_channel(channel.name) }
+
+  if channel.limits.find_fraction() is some(limit) {
+    fail Mistake.fractional_limit(channel.name, limit)
+  }
 }
 
 fn Campaign.validate_crop(self, crop: Crop) {

@@ -25,6 +25,28 @@ pub data Margins { top: Percent = 0, right: Percent = 0, bottom: Percent = 0, le
 
 pub Limits is Json
 
+// The limits that a fraction, such as 0.025 for 2.5%, would all but turn off.
+pub type LimitName = min_text_height | margins | min_opacity
+
+pub spec fn Limits.are_in_percent(self) -> Bool {
+  Margins { top, right, bottom, left } = @margins
+  (@min_opacity == 0 or @min_opacity > 1)
+    and every share in [@min_text_height, top, right, bottom, left] { share == 0 or share >= 0.5 }
+}
+
+// Returns a limit that seems to be written as a fraction, if there's any.
+internal fn Limits.find_fraction(self) -> LimitName? {
+  claim (result is none) == @are_in_percent()
+
+  Margins { top, right, bottom, left } = @margins
+  if is_sliver(@min_text_height) { return :min_text_height }
+  if [top, right, bottom, left].any(is_sliver) { return :margins }
+  if 0 < @min_opacity <= 1 { return :min_opacity }
+  none
+}
+
+fn is_sliver(share: Percent) -> Bool { 0 < share < 0.5 }
+
 // Whether a length, in thousandths of a pixel, is at least `share` percent of `whole`.
 spec fn reaches(length: Int, share: Percent, whole: Int) -> Bool {
   length * 100 * 1000 >= share.units * whole
