@@ -64,7 +64,9 @@ A campaign is refused, and gets no report, if it has any of these before its lay
 - A linked notice with even one visible character in the Han, Hiragana, Katakana, Thai, Lao, Khmer, Myanmar or Tibetan script, and any channel with no `characters_per_minute`, whichever crops and cuts it runs. Text in other scripts can be timed by its words, however long they are.
 - A linked claim that's never in the master's picture. Any part of it on any one frame is enough, however faint, and even if it's covered, but touching the edge from outside isn't. A claim that only your crops or cuts leave out is accepted, and a notice that's never shown gets a failing report.
 
-Layers are upright rectangles, so give a rotated one its bounding box. Color and contrast aren't checked. Nothing checks whether the whole text fits its box, only that the box is as tall as one line.
+Layers are upright rectangles. Keyframes on a notice's `width` or `height` always mean scaling, in a layout too, so its letters are taken to grow or shrink with them. Give a notice that turns one fixed size that holds it at every angle, and its letters' true height. Its turning isn't seen as movement. Give any other rotated layer its bounding box.
+
+Color and contrast aren't checked. Nothing checks whether the whole text fits its box, only that the box is as tall as one line.
 
 ## During the claim
 

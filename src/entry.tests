@@ -1,7 +1,7 @@
 // Whole campaigns in which tv asks for the notice during its claim, and web doesn't.
 import json
 import ./campaign { Campaign }
-import ./layer { Layer }
+import ./layer { Keyframes, Layer }
 import ./layout { Layout }
 import ./link { Link }
 import ./samples { during_claim_json, end_card }
@@ -211,4 +211,28 @@ test "a notice's box can hide its own claim" {
     "terms (during offer): takes 100 frames, never readable, needs 100 more",
     "frames 100-249: claim covered by terms",
   ]
+}
+
+test "keyframes on a notice's size scale its letters, and a fixed size for turning doesn't" {
+  var zoomed = end_card()
+  edit terms = zoomed.master.layers[2]
+  terms.y = 700
+  if edit terms.text is some(text) { text.height = 26.5 }
+
+  var turning = copy zoomed
+  turning.master.layers[2] = Layer { ..turning.master.layers[2], width: 577.5, height: 245 }
+  expect lines_for("web", turning) == [
+    "FAIL",
+    "terms (for offer): takes 100 frames, never readable, needs 100 more",
+    "frames 0-249: not shown",
+    "frames 250-374: too small",
+  ]
+
+  zoomed.master.layers[2].keyframes = Keyframes {
+    width: [Keyframe { frame: 250, value: 560 }, Keyframe { frame: 260, value: 577.5 }],
+    height: [Keyframe { frame: 250, value: 150 }, Keyframe { frame: 260, value: 245 }],
+  }
+
+  expect lines_for("web", zoomed)
+    == ["PASS", "terms (for offer): takes 100 frames, readable for 114 (261-374)"]
 }
