@@ -1,7 +1,7 @@
 // Whole campaigns in which tv asks for the notice during its claim, and web doesn't.
 import json
-import ./campaign { Campaign }
-import ./layer { Keyframes, Layer }
+import ./campaign { Campaign, Mistake }
+import ./layer { Keyframes, Layer, Lettering }
 import ./layout { Layout }
 import ./link { Link }
 import ./samples { during_claim_json, end_card }
@@ -235,4 +235,25 @@ test "keyframes on a notice's size scale its letters, and a fixed size for turni
 
   expect lines_for("web", zoomed)
     == ["PASS", "terms (for offer): takes 100 frames, readable for 114 (261-374)"]
+}
+
+fn end_card_saying(content: Str) -> Campaign {
+  var campaign = end_card_with_terms_from(320)
+  campaign.master.layers[2].text = Lettering { content, height: 30 }
+  campaign
+}
+
+test "Amharic takes as long with the Ethiopic wordspace as with spaces" {
+  gap = each(" ", "፡")
+  var campaign = end_card_saying("ለአዲስ፡ደንበኞች፡ብቻ፡ውሎች፡እና፡ሁኔታዎች፡ተፈጻሚ፡ይሆናሉ።".replace("፡", gap))
+  expect lines_for("web", campaign) == [
+    "FAIL",
+    "terms (for offer): takes 90 frames, readable for 55 (320-374), needs 35 more",
+    "frames 0-319: not shown",
+  ]
+
+  campaign.channels[1].reading_time.characters_per_minute = 300
+  expect lines_for("web", campaign)[1]
+    == "terms (for offer): takes 200 frames, readable for 55 (320-374), needs 145 more"
+  expect check_campaign(end_card_saying(gap)) fails Mistake.notice_without_text("terms")
 }
