@@ -68,10 +68,10 @@ test "the unspaced scripts are these eight, apart from Khmer's two invisible vow
   expect codes_where(char => has_unspaced_script("{char}")) == expected.keys().sorted()
 }
 
-test "whitespace and control characters separate words, and nothing else does" {
+test "whitespace, control characters and the Ethiopic wordspace alone separate words" {
   set_time_limit(120s)
   expect codes_where(char => TextSize.measure("a{char}b").words == 2)
-    == codes_where(char => char.is_space() or Int(char) is 0..=0x1f | 0x7f..=0x9f)
+    == codes_where(char => char.is_space() or Int(char) is 0..=0x1f | 0x7f..=0x9f | 0x1361)
 }
 
 // Tries every character in Unicode.
@@ -104,6 +104,7 @@ table Gap      | written: Str {
   no_break     | "\u{a0}"
   thin         | "\u{2009}"
   ideographic  | "\u{3000}"
+  wordspace    | "\u{1361}"
   null         | "\u{0}"
   end_of_text  | "\u{3}"
   delete       | "\u{7f}"
@@ -161,4 +162,8 @@ test "a text measures as what a viewer sees of it" (pieces: List<Piece>) {
   }
 
   expect TextSize.measure(text) == seen
+}
+
+test "in any text, every gap measures just as a space does" (pieces: List<Text>) {
+  expect TextSize.measure(pieces.join(each(Gap.all).written)) == TextSize.measure(pieces.join(" "))
 }
