@@ -48,7 +48,7 @@ Each of a channel's cuts, in each of its crops, is one version. If any part of a
 
 | `reading_time` | Meaning |
 |-|-|
-| `words_per_minute` | Words are separated by whitespace or control characters |
+| `words_per_minute` | Words are separated by whitespace or control characters. The Ethiopic wordspace (U+1361) counts as a space everywhere in a notice |
 | `characters_per_minute`? | The slower pace decides, and whitespace and invisible characters aren't counted. It's required for languages such as Japanese, where a sentence would be one word (see below) |
 | `recognition_seconds` (0) | Added to the reading time |
 | `min_seconds` (0) | The least time in all. The total is then rounded up to whole frames |
@@ -61,7 +61,7 @@ A campaign is refused, and gets no report, if it has any of these before its lay
 - Unknown fields, unknown or repeated names, or a crop or cut that no channel runs.
 - A limit that looks like a fraction, such as 0.025 for 2.5%. That's a `min_text_height` or a margin above 0 and below 0.5, or a `min_opacity` above 0 and at most 1. A limit of 0 is accepted.
 - A notice whose text is blank or taller than its box.
-- A linked notice with even one visible character in the Han, Hiragana, Katakana, Thai, Lao, Khmer, Myanmar or Tibetan script, and any channel with no `characters_per_minute`, whichever crops and cuts it runs. Text in other scripts can be timed by its words, however long they are.
+- A linked notice with even one visible character in the Han, Hiragana, Katakana, Thai, Lao, Khmer, Myanmar or Tibetan script, and any channel with no `characters_per_minute`, whichever crops and cuts it runs. Any other unspaced text is accepted, and is one word however long it is, so its channel should give `characters_per_minute`.
 - A linked claim that's never in the master's picture. Any part of it on any one frame is enough, however faint, and even if it's covered, but touching the edge from outside isn't. A claim that only your crops or cuts leave out is accepted, and a notice that's never shown gets a failing report.
 
 Layers are upright rectangles. Keyframes on a notice's `width` or `height` always mean scaling, in a layout too, so its letters are taken to grow or shrink with them. Give a notice that turns one fixed size that holds it at every angle, and its letters' true height. Its turning isn't seen as movement. Give any other rotated layer its bounding box.

@@ -29,9 +29,15 @@ pub fn TextSize.measure(text: Str) -> TextSize {
   TextSize { words: lengths.count(length => length > 0), characters: lengths.sum() }
 }
 
+// Amharic parts its words with this sign, which Unicode calls punctuation.
+const ethiopic_wordspace: Char = '\u{1361}'
+
 // Some editors write a line break as a control character, such as U+0003. A word may be empty.
 fn split_words(text: Str) -> List<Str> {
-  unicode.split_where(text, char => char.is_space() or unicode.category(char) is :control)
+  unicode.split_where(
+    text,
+    char => char.is_space() or char == ethiopic_wordspace or unicode.category(char) is :control,
+  )
 }
 
 fn visible_length(word: Str) -> Int {
