@@ -1,4 +1,5 @@
-import ./samples { broadband }
+import ./cut { Cut }
+import ./samples { broadband, end_card }
 import ./smallprint { check_campaign }
 
 test "every other kind of failure has its words" {
@@ -33,4 +34,15 @@ test "a range that crosses a splice gives all of its master frames" {
   }
 
   expect describe_failure(failure) == "frames 0-4 (master 0-3, 9): too faint"
+}
+
+test "a thousand frames or versions are written with digits alone" {
+  var slow = end_card(), many = end_card()
+  slow.channels[1].reading_time.min_seconds = 50
+  expect summarize(check_campaign(slow)).lines()[5]
+    == "  terms (for offer): takes 1250 frames, readable for 125 (250-374), needs 1125 more"
+
+  opening = Span { first: 0, last: 0 }
+  many.cuts = List.filled_by(500, at => Cut { name: "{at}", segments: [opening] })
+  expect summarize(check_campaign(many)).lines().last() == "1000 of 1000 versions passed"
 }
