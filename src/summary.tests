@@ -1,6 +1,7 @@
+import unicode
 import ./cut { Cut }
 import ./samples { broadband, end_card }
-import ./smallprint { check_campaign }
+import ./smallprint { VersionReport, check_campaign }
 
 test "every other kind of failure has its words" {
   var campaign = broadband()
@@ -45,4 +46,33 @@ test "a thousand frames or versions are written with digits alone" {
   opening = Span { first: 0, last: 0 }
   many.cuts = List.filled_by(500, at => Cut { name: "{at}", segments: [opening] })
   expect summarize(check_campaign(many)).lines().last() == "1000 of 1000 versions passed"
+}
+
+fn ends_of(span: Span) -> List<Int> {
+  if span.first == span.last { [span.first] } else { [span.first, span.last] }
+}
+
+test "each number in the report reads back from one run of digits" (
+  required: Size,
+  extra: u32,
+  longest: Span,
+  frames: Span,
+) {
+  notice = NoticeReport {
+    notice: "terms",
+    claims: [],
+    required_frames: required,
+    longest_readable: longest,
+    extra_frames: Int(extra) + 1,
+    failures: [Failure { fault: :faint, frames, master_frames: [longest, frames] }],
+  }
+
+  version = VersionReport { ..check_campaign(end_card()).versions[0], notices: [notice] }
+  plain = summarize(Report { passes: false, versions: [version] })
+  expect unicode.split_where(plain, char => not char.is_digit()).filter_map(run => run.to_int())
+    == [required, longest.size()]
+      + ends_of(longest)
+      + [Int(extra) + 1]
+      + [frames, longest, frames].flat_map(ends_of)
+      + [0, 1]
 }
