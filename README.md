@@ -15,7 +15,7 @@ The [example](examples/broadband.json)'s [report](examples/broadband.txt) begins
         frames 0-49 (master 25-74): not shown
         frames 95-149 (master 210-264): covered by router
 
-Frames are the cut's own, with the master's beside a failing range where they differ. "Needs 43 more" means that the longest readable stretch has to grow by 43 frames.
+Frames are the cut's own, with the master's beside a failing range where they differ. "Needs 43 more" means that the longest readable stretch has to grow by 43 frames. Numbers are written with digits alone.
 
 The exit code is 0 if every version passes, 1 if any fails, 2 for bad input, and 3 if the report couldn't be written. A closed pipe ends it with 141, as it does other commands.
 

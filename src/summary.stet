@@ -20,7 +20,7 @@ pub fn summarize(report: Report) -> Text {
   }
 
   passed = report.versions.count(version => version.passes)
-  lines.push("{passed} of {report.versions.size.with_noun("version", "versions")} passed")
+  lines.push("{passed} of {describe_count(report.versions.size, "version")} passed")
 
   // Names come from the input, and a line break in one mustn't pass for another verdict.
   lines.map(line => printf.replace_control_chars(line) + "\n").join("")
@@ -35,7 +35,7 @@ fn describe_notice(report: NoticeReport, during_claim: Bool) -> Text {
     "for {report.claims.join(", ")}"
   }
 
-  needed = report.required_frames.with_noun("frame", "frames")
+  needed = describe_count(report.required_frames, "frame")
   readable = if report.longest_readable is some(span) {
     "readable for {span.size()} ({describe_span(span)})"
   } else {
@@ -54,6 +54,11 @@ fn describe_failure(failure: Failure) -> Text {
   }
 
   "{place}: {describe_fault(failure.fault)}"
+}
+
+// This avoids Int.with_noun, which puts commas in large numbers.
+fn describe_count(count: Int, noun: Str) -> Text {
+  if count == 1 { "1 {noun}" } else { "{count} {noun}s" }
 }
 
 fn describe_span(span: Span) -> Text {
