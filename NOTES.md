@@ -1,7 +1,7 @@
 # Notes
 
 ## Open questions about the spec
-- With `during_claim`, does reading carry on over a gap in the claim, if the notice stays readable through it? The frames without the claim are to be skipped, which could mean that the stretches on either side join. For now they don't, because of rule 3, so a claim that blinks starts the reading again.
+None.
 
 ## Rules that must always hold
 1. A frame counts as readable only if my notice is large enough, still enough, opaque enough, inside the picture and uncovered, all at once.
@@ -21,6 +21,8 @@
 
 ## Other rules
 - Without `during_claim`, a notice may be read anywhere in the version. It needn't be on screen at the same time as its claim.
+- With `during_claim`, a gap in the claim ends a readable stretch, even if it's one frame long.
+- A claim that's shown several times needs one long enough stretch, and not one for each showing.
 - With `during_claim`, movement is still measured from the cut's previous frame, even if that frame is skipped. So a notice that jumps as its claim appears is moving on that frame.
 - A claim that the crop removes entirely isn't kept. Any part of it inside the crop keeps it, even for one frame, however faint, and even if it's covered.
 - A splice doesn't break reading if the notice stays in place. A jump at a splice is movement.
@@ -34,6 +36,8 @@
 - A layer with no opacity, width or height isn't shown, so it covers nothing and keeps no claim.
 - A notice that's cut off by the crop isn't also reported as being in the margin.
 - Control characters, the braille blank and those that Unicode calls ignorable, such as a zero-width space or a soft hyphen, aren't visible, so they aren't counted. A notice that has nothing else is blank. Of these, only control characters separate words.
+- A letter with its accents, or a stacked cluster, is one character.
+- A notice's content is plain text, with no markup. Punctuation that stands alone is a word.
 - A character's script is the one that Unicode gives it. So signs that several scripts share, such as 。, ー and ฿, don't call for `characters_per_minute`.
 - A notice takes at least one frame to read.
 - A notice that several claims share is timed and reported once, or with `during_claim` once for each kept claim, and once more if a link has no claim. Those entries follow the order of the links, and a repeated link adds none.

@@ -180,6 +180,6 @@ These are only tested:
 - That a check doesn't need memory for every layer on every frame. Its time does grow that way, and the whole report is held in memory.
 - That another project can add and import the library.
 
-The tests also have examples on each side of each limit, compare 1,000 random campaigns with a slow, separate model, with and without layouts and `during_claim`, and run the longest master through the built program.
+The tests also have examples on each side of each limit, compare 1,000 random campaigns with a slow, separate model, with and without layouts, `during_claim` and covered claims, and run the longest master through the built program.
 
 It isn't proved that a check never panics or runs out of memory. Numbers' ranges are checked as they're read, and any overflow or bad index that the compiler hasn't ruled out is checked at run time.

@@ -1,5 +1,7 @@
 # Reviews
 
+The owner has answered questions 1 to 21, in the ticket "Mend four false passes and a count that's written two ways" (a758462). It changes the end card in 1, the wordspace in 6, the advice in 12 and the fractions in 13. All the other answers stand.
+
 ## 2027-01-08, after `during_claim` (66c6596)
 
 **No bug was found.**

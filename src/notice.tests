@@ -91,6 +91,19 @@ test "a gap in the claim breaks a readable stretch, and splits a failing range" 
     == [(under_logo, 0, 2), (under_logo, 4, 6)]
 }
 
+test "a claim that's shown twice needs its notice for just one of the showings" {
+  blink = Keyframes {
+    opacity: [
+      Keyframe { frame: 3, value: 100 },
+      Keyframe { frame: 4, value: 0 },
+      Keyframe { frame: 5, value: 100 },
+    ],
+  }
+
+  once = each(Layer { ..terms, last: 3 }, Layer { ..terms, first: 6 })
+  expect during_offer([once, Layer { ..offer, keyframes: blink }]).passes()
+}
+
 test "a notice that jumps as its claim appears is moving on that frame" {
   jump = Keyframes { x: [Keyframe { frame: 5, value: 20 }, Keyframe { frame: 6, value: 30 }] }
   report = during_offer([Layer { ..terms, keyframes: jump }, Layer { ..offer, first: 6 }])

@@ -33,6 +33,15 @@ test "any whitespace separates words, and an accent isn't a character of its own
   expect TextSize.measure(" 18+\u{a0}only.\n cafe\u{301} ") == TextSize { words: 3, characters: 12 }
 }
 
+test "a stacked cluster is one character" {
+  expect TextSize.measure("សម្រាប់តែអតិថិជនថ្មីប៉ុណ្ណោះ").characters == 12
+}
+
+test "markup is just text, and punctuation that stands alone is a word" {
+  expect TextSize.measure(`only.<br>Terms\napply`) == TextSize { words: 1, characters: 21 }
+  expect TextSize.measure("only • Terms !").words == 4
+}
+
 test "soft hyphens and direction marks take no time to read" {
   expect TextSize.measure("Be\u{ad}din\u{ad}gun\u{ad}gen \u{200e}")
     == TextSize { words: 1, characters: 11 }
