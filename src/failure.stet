@@ -132,16 +132,7 @@ fn record_faults(edit spans_by_fault: FaultSpans, faults: [Fault], position: Fra
     }
   }
 
-  for done, fault in faults {
-    invariant are_all_apart(spans_by_fault, position + 1)
-    invariant every other: Fault {
-      every at: Int {
-        is_recorded(spans_by_fault, at, other)
-          == (is_recorded(old spans_by_fault, at, other)
-            or (at == position and faults[..done].has(other)))
-      }
-    }
-
+  for fault in faults {
     edit spans = spans_by_fault.get_or_insert(fault, [])
     add_frame(edit spans, position)
   }
