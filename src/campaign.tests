@@ -1,3 +1,4 @@
+import ./helpers { complaint, layer_in }
 import ./layer { Keyframes, Lettering }
 import ./limits { Margins }
 import ./samples { broadband, broadband_json, layouts_json, tv_spot }
@@ -6,72 +7,76 @@ import ./track { Keyframe }
 import ./units { Percent, Thousandths }
 
 // Returns what's wrong with the example after a change to it.
-fn complaint(change: fn(edit Campaign)) -> Text? {
+fn complaint_after(change: fn(edit Campaign)) -> Text? {
   var campaign = broadband()
   change(edit campaign)
-  campaign.validate() catch mistake { return mistake.message() }
-  none
+  complaint(campaign)
 }
 
 test "the example is valid" { broadband().validate() }
 
 test "a campaign needs something to check" {
-  expect complaint(c => c.crops.clear()) == "at least one crop is needed"
-  expect complaint(c => c.cuts.clear()) == "at least one cut is needed"
-  expect complaint(c => c.channels.clear()) == "at least one channel is needed"
+  expect complaint_after(c => c.crops.clear()) == "at least one crop is needed"
+  expect complaint_after(c => c.cuts.clear()) == "at least one cut is needed"
+  expect complaint_after(c => c.channels.clear()) == "at least one channel is needed"
 
   idle = `the channel "social" needs at least one crop and one cut`
-  expect complaint(c => c.channels[1].crops = List<Text>()) == idle
-  expect complaint(c => c.channels[1].cuts = List<Text>()) == idle
+  expect complaint_after(c => c.channels[1].crops = List<Text>()) == idle
+  expect complaint_after(c => c.channels[1].cuts = List<Text>()) == idle
 }
 
 test "names are unique" {
-  expect complaint(c => c.master.layers[0].name = "terms") == `two layers are named "terms"`
-  expect complaint(c => c.crops[2].name = "wide") == `two crops are named "wide"`
-  expect complaint(c => c.cuts[2].name = "6s") == `two cuts are named "6s"`
-  expect complaint(c => c.channels[1].name = "tv") == `two channels are named "tv"`
+  expect complaint_after(c => layer_in(edit c, "background").name = "terms")
+    == `two layers are named "terms"`
+  expect complaint_after(c => c.crops[2].name = "wide") == `two crops are named "wide"`
+  expect complaint_after(c => c.cuts[2].name = "6s") == `two cuts are named "6s"`
+  expect complaint_after(c => c.channels[1].name = "tv") == `two channels are named "tv"`
 }
 
 test "a misspelled name is refused" {
-  expect complaint(c => c.links[0].notice = "term") == `there's no layer named "term"`
-  expect complaint(c => c.links[0].claim_layer = "Offer") == `there's no layer named "Offer"`
-  expect complaint(c => c.crops[2].name = "9:16") == `there's no crop named "tall"`
-  expect complaint(c => c.cuts[0].name = "full") == `there's no cut named "15s"`
+  expect complaint_after(c => c.links[0].notice = "term") == `there's no layer named "term"`
+  expect complaint_after(c => c.links[0].claim_layer = "Offer") == `there's no layer named "Offer"`
+  expect complaint_after(c => c.crops[2].name = "9:16") == `there's no crop named "tall"`
+  expect complaint_after(c => c.cuts[0].name = "full") == `there's no cut named "15s"`
 }
 
 test "a crop or a cut that no channel runs is refused" {
-  expect complaint(c => c.channels.truncate(1))
+  expect complaint_after(c => c.channels.truncate(1))
     == `no channel runs the crop "square", so it wouldn't be checked`
-  expect complaint(c => c.channels[0].cuts = c.channels[1].cuts)
+  expect complaint_after(c => c.channels[0].cuts = c.channels[1].cuts)
     == `no channel runs the cut "6s", so it wouldn't be checked`
 }
 
 test "crops and cuts stay inside the master" {
-  expect complaint(c => c.crops[0].x = 0.001) == `the crop "wide" reaches outside the master`
-  expect complaint(c => c.cuts[1].segments = [Span { first: 9, last: 375 }])
+  expect complaint_after(c => c.crops[0].x = 0.001) == `the crop "wide" reaches outside the master`
+  expect complaint_after(c => c.cuts[1].segments = [Span { first: 9, last: 375 }])
     == `the cut "6s" reaches outside the master`
 }
 
 test "a notice has words, and isn't its own claim" {
   blank = Lettering { content: " \u{a0}", height: 30 }
-  expect complaint(c => c.master.layers[2].text = blank) == `the notice "terms" has no text`
-  expect complaint(c => c.links[0].notice = "router") == `the notice "router" has no text`
-  expect complaint(c => c.links[0].notice = "offer") == `the claim "offer" can't be its own notice`
+  expect complaint_after(c => layer_in(edit c, "terms").text = blank)
+    == `the notice "terms" has no text`
+  expect complaint_after(c => c.links[0].notice = "router") == `the notice "router" has no text`
+  expect complaint_after(c => c.links[0].notice = "offer")
+    == `the claim "offer" can't be its own notice`
 }
 
 test "a notice that holds only a zero-width space is blank" {
   emptied = Lettering { content: "\u{200b}", height: 30 }
-  expect complaint(c => c.master.layers[2].text = emptied) == `the notice "terms" has no text`
+  expect complaint_after(c => layer_in(edit c, "terms").text = emptied)
+    == `the notice "terms" has no text`
 }
 
 test "a notice that holds only control characters is blank" {
   emptied = Lettering { content: "\u{3}\u{0} \u{7f}\u{9f}", height: 30 }
-  expect complaint(c => c.master.layers[2].text = emptied) == `the notice "terms" has no text`
+  expect complaint_after(c => layer_in(edit c, "terms").text = emptied)
+    == `the notice "terms" has no text`
 }
 
 test "a notice's letters fit in its box" {
-  expect complaint(c => c.master.layers[2].height = 34) is none
-  expect complaint(c => c.master.layers[2].height = 33.999)
+  expect complaint_after(c => layer_in(edit c, "terms").height = 34) is none
+  expect complaint_after(c => layer_in(edit c, "terms").height = 33.999)
     == `the notice "terms" has letters that are taller than its box`
 }
 
@@ -106,7 +111,7 @@ test "each channel needs a pace for characters just when a linked notice does" (
   for at, (use, start, end) in texts {
     name = "text {at}"
     text = Lettering { content: "{start.written}*{end.written}", height: 30 }
-    campaign.master.layers.push(Layer { ..campaign.master.layers[0], name, first: 100, text })
+    campaign.master.layers.push(Layer { ..layer_in(campaign, "offer"), name, first: 100, text })
     match use {
       :unlinked => {}
       :claim_layer => campaign.links.push(Link { claim_layer: name, notice: "terms" })
@@ -144,7 +149,7 @@ test "each channel needs a pace for characters just when a linked notice does" (
 
 // The example's master is 1920 by 1080, and has 375 frames.
 fn complaint_of_claim(take added: Layer) -> Text? {
-  complaint(c => {
+  complaint_after(c => {
     c.master.layers.insert(0, added)
     c.links.push(Link { claim_layer: added.name, notice: "terms" })
   })
@@ -241,7 +246,7 @@ test "each limit is refused at just the values between 0 and its least" {
   expected = "the channel \"social\" needs {share.named} in percent, not as a fraction"
   for units in 0..=1100 {
     value = Percent(Thousandths.units(units))
-    found = complaint(c => {
+    found = complaint_after(c => {
       edit limits = c.channels[1].limits
       match share {
         :letters => limits.min_text_height = value

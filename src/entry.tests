@@ -1,36 +1,18 @@
 // Whole campaigns in which tv asks for the notice during its claim, and web doesn't.
 import json
 import ./campaign { Campaign, Mistake }
+import ./helpers { depth_of, layer_in, lines_for }
 import ./layer { Keyframes, Layer, Lettering }
 import ./layout { Layout }
 import ./link { Link }
-import ./samples { during_claim_json, end_card }
-import ./smallprint { Report, check_campaign }
-import ./summary { summarize }
+import ./samples { end_card, late_terms, tv, web, with_terms_from }
+import ./smallprint { check_campaign }
 import ./track { Keyframe }
 
-// The offer is on frames 100 to 249, and the terms, which are in front, begin at 250.
-fn late_terms() -> Campaign { Campaign.parse(during_claim_json) }
-
-fn terms_from(first: Int) -> Campaign {
-  var campaign = late_terms()
-  campaign.master.layers[1].first = first
-  campaign
-}
-
-// One channel's verdict, and then the lines below it in the plain report.
-fn lines_for(channel: Str, campaign: Campaign) -> List<Text> {
-  report = check_campaign(campaign)
-  versions = report.versions.filter(version => version.channel == channel)
-  plain = summarize(Report { ..report, versions }).replace(" {channel} / square / full", "")
-  lines = plain.lines()
-  lines[..lines.size - 1].map(line => "{line.trim()}")
-}
-
 test "a notice passes with exactly its reading time during the claim, and not with a frame less" {
-  expect lines_for("tv", terms_from(150))
+  expect lines_for(tv, with_terms_from(late_terms(), 150))
     == ["PASS", "terms (during offer): takes 100 frames, readable for 100 (150-249)"]
-  expect lines_for("tv", terms_from(151)) == [
+  expect lines_for(tv, with_terms_from(late_terms(), 151)) == [
     "FAIL",
     "terms (during offer): takes 100 frames, readable for 99 (151-249), needs 1 more",
     "frames 100-150: not shown",
@@ -38,22 +20,22 @@ test "a notice passes with exactly its reading time during the claim, and not wi
 }
 
 test "a claim that ends or leaves the crop too soon fails its notice, with no range" {
-  var brief = terms_from(0), sliding = terms_from(0)
-  brief.master.layers[0].last = 159
-  sliding.master.layers[0].keyframes.x = [
+  var brief = with_terms_from(late_terms(), 0), sliding = with_terms_from(late_terms(), 0)
+  layer_in(edit brief, "offer").last = 159
+  layer_in(edit sliding, "offer").keyframes.x = [
     Keyframe { frame: 100, value: 700 },
     Keyframe { frame: 200, value: 1700 },
   ]
-  expect lines_for("tv", brief)
+  expect lines_for(tv, brief)
     == ["FAIL", "terms (during offer): takes 100 frames, readable for 60 (100-159), needs 40 more"]
-  expect lines_for("tv", sliding)
+  expect lines_for(tv, sliding)
     == ["FAIL", "terms (during offer): takes 100 frames, readable for 80 (100-179), needs 20 more"]
-  expect lines_for("web", each(brief, sliding))
+  expect lines_for(web, each(brief, sliding))
     == ["PASS", "terms (for offer): takes 100 frames, readable for 375 (0-374)"]
 }
 
 test "frames keep the cut's own numbers, and a range ends with the claim" {
-  var campaign = terms_from(0)
+  var campaign = with_terms_from(late_terms(), 0)
   campaign.cuts[0].segments[0].first = 50
   campaign.master.layers.push(Layer {
     name: "router",
@@ -65,41 +47,41 @@ test "frames keep the cut's own numbers, and a range ends with the claim" {
     last: 299,
   })
 
-  expect lines_for("tv", campaign) == [
+  expect lines_for(tv, campaign) == [
     "FAIL",
     "terms (during offer): takes 100 frames, readable for 80 (50-129), needs 20 more",
     "frames 130-199 (master 180-249): covered by router",
   ]
-  expect lines_for("web", campaign)
+  expect lines_for(web, campaign)
     == ["PASS", "terms (for offer): takes 100 frames, readable for 130 (0-129)"]
 }
 
 test "a shared notice is judged once for each claim, in the order of the links" {
   var campaign = late_terms()
-  price = Layer { ..campaign.master.layers[0], name: "price", first: 260, last: 374 }
+  price = Layer { ..layer_in(campaign, "offer"), name: "price", first: 260, last: 374 }
   campaign.master.layers.insert(0, price)
   campaign.links =
     ["offer", "price", "offer"].map(name => Link { claim_layer: name, notice: "terms" })
-  expect lines_for("tv", campaign) == [
+  expect lines_for(tv, campaign) == [
     "FAIL",
     "terms (during offer): takes 100 frames, never readable, needs 100 more",
     "frames 100-249: not shown",
     "terms (during price): takes 100 frames, readable for 115 (260-374)",
   ]
-  expect lines_for("web", campaign)
+  expect lines_for(web, campaign)
     == ["PASS", "terms (for offer, price): takes 100 frames, readable for 125 (250-374)"]
 }
 
 test "a link with no claim gets an entry of its own, which is judged on the whole cut" {
   var campaign = late_terms()
   campaign.links.insert(0, Link { notice: "terms" })
-  expect lines_for("tv", campaign) == [
+  expect lines_for(tv, campaign) == [
     "FAIL",
     "terms (always required): takes 100 frames, readable for 125 (250-374)",
     "terms (during offer): takes 100 frames, never readable, needs 100 more",
     "frames 100-249: not shown",
   ]
-  expect lines_for("web", campaign) == lines_for("web", late_terms())
+  expect lines_for(web, campaign) == lines_for(web, late_terms())
 
   report = json.parse(json.encode(check_campaign(campaign)))
   entries = report.at("versions").item(0).at("notices")
@@ -112,42 +94,36 @@ fn with_offer_changed(fields: Str) -> Campaign {
 }
 
 test "a claim's frames are those that the version's layouts leave it" {
-  expect lines_for("tv", with_offer_changed(`"last": 349`))
+  expect lines_for(tv, with_offer_changed(`"last": 349`))
     == ["PASS (with longer)", "terms (during offer): takes 100 frames, readable for 100 (250-349)"]
-  expect lines_for(each("tv", "web"), with_offer_changed(`"hidden": true`))
+  expect lines_for(each(tv, web), with_offer_changed(`"hidden": true`))
     == ["PASS (with longer)", "no notice is required"]
 }
 
-fn end_card_with_terms_from(first: Int) -> Campaign {
-  var campaign = end_card()
-  campaign.master.layers[2].first = first
-  campaign
-}
-
 test "reading stops on the frame when a card hides the claim" {
-  expect lines_for("tv", end_card_with_terms_from(150))
+  expect lines_for(tv, with_terms_from(end_card(), 150))
     == ["PASS", "terms (during offer): takes 100 frames, readable for 100 (150-249)"]
-  expect lines_for("tv", end_card_with_terms_from(151)) == [
+  expect lines_for(tv, with_terms_from(end_card(), 151)) == [
     "FAIL",
     "terms (during offer): takes 100 frames, readable for 99 (151-249), needs 1 more",
     "frames 100-150: not shown",
     "frames 250-374: claim covered by card",
   ]
 
-  var fading = end_card_with_terms_from(160)
-  fading.master.layers[1].keyframes.opacity = [
+  var fading = with_terms_from(end_card(), 160)
+  layer_in(edit fading, "card").keyframes.opacity = [
     Keyframe { frame: 250, value: 0 },
     Keyframe { frame: 260, value: 100 },
   ]
-  expect lines_for("tv", fading)
+  expect lines_for(tv, fading)
     == ["PASS", "terms (during offer): takes 100 frames, readable for 100 (160-259)"]
 }
 
 test "a card only has to fit the part of the claim that's in the crop" {
   var exact = end_card(), cropped = end_card()
-  exact.master.layers[1] = Layer { ..exact.master.layers[0], name: "card", first: 250 }
-  cropped.master.layers[0].x = 300
-  cropped.master.layers[1] = Layer { ..cropped.master.layers[1], x: 420, width: 1080 }
+  layer_in(edit exact, "card") = Layer { ..layer_in(exact, "offer"), name: "card", first: 250 }
+  layer_in(edit cropped, "offer").x = 300
+  layer_in(edit cropped, "card") = Layer { ..layer_in(cropped, "card"), x: 420, width: 1080 }
   expect check_campaign(each(exact, cropped)) == check_campaign(end_card())
 }
 
@@ -155,7 +131,8 @@ const read_on_card = "terms (during offer): takes 100 frames, readable for 125 (
 
 test "a claim counts unless one opaque layer in front covers all of it" {
   var campaign = end_card()
-  [offer, card, terms] = end_card().master.layers else panic("there are three")
+  [offer, card, terms] =
+    ["offer", "card", "terms"].map(name => layer_in(campaign, name)) else panic("there are three")
   layers: List<Layer> = each(
     [offer, Layer { ..card, x: 700.001 }, terms],
     [offer, Layer { ..card, opacity: 99.999 }, terms],
@@ -168,33 +145,34 @@ test "a claim counts unless one opaque layer in front covers all of it" {
     ],
   )
   campaign.master.layers = layers
-  expect lines_for("tv", campaign) == ["PASS", read_on_card]
+  expect lines_for(tv, campaign) == ["PASS", read_on_card]
 }
 
 test "a card that a layout hides covers no claim" {
   source = `{"name": "bare", "layers": [{"name": "card", "hidden": true}]}`
   campaign = Campaign { ..end_card(), layouts: [json.decode_strict<Layout>(source)] }
-  expect lines_for("tv", campaign) == ["PASS (with bare)", read_on_card]
+  expect lines_for(tv, campaign) == ["PASS (with bare)", read_on_card]
 }
 
 test "a claim that's covered throughout is still kept, and each layer that hides it is named" {
   var campaign = end_card()
   campaign.cuts[0].segments[0].first = 250
-  campaign.master.layers.insert(2, Layer { ..campaign.master.layers[1], name: "wipe", first: 300 })
-  expect lines_for("tv", campaign) == [
+  wipe = Layer { ..layer_in(campaign, "card"), name: "wipe", first: 300 }
+  campaign.master.layers.insert(depth_of(campaign, "terms"), wipe)
+  expect lines_for(tv, campaign) == [
     "FAIL",
     "terms (during offer): takes 100 frames, never readable, needs 100 more",
     "frames 0-124 (master 250-374): claim covered by card",
     "frames 50-124 (master 300-374): claim covered by wipe",
   ]
-  expect lines_for("web", campaign)
+  expect lines_for(web, campaign)
     == ["PASS", "terms (for offer): takes 100 frames, readable for 125 (0-124)"]
 }
 
 test "a covered claim is given beside the notice's own faults, in that claim's entry alone" {
-  var campaign = end_card_with_terms_from(270)
+  var campaign = with_terms_from(end_card(), 270)
   campaign.links.push(Link { notice: "terms" })
-  expect lines_for("tv", campaign) == [
+  expect lines_for(tv, campaign) == [
     "FAIL",
     "terms (during offer): takes 100 frames, never readable, needs 100 more",
     "frames 100-269: not shown",
@@ -204,9 +182,9 @@ test "a covered claim is given beside the notice's own faults, in that claim's e
 }
 
 test "a notice's box can hide its own claim" {
-  var campaign = terms_from(0)
-  campaign.master.layers[0] = Layer { ..campaign.master.layers[0], y: 900, height: 150 }
-  expect lines_for("tv", campaign) == [
+  var campaign = with_terms_from(late_terms(), 0)
+  layer_in(edit campaign, "offer") = Layer { ..layer_in(campaign, "offer"), y: 900, height: 150 }
+  expect lines_for(tv, campaign) == [
     "FAIL",
     "terms (during offer): takes 100 frames, never readable, needs 100 more",
     "frames 100-249: claim covered by terms",
@@ -215,45 +193,50 @@ test "a notice's box can hide its own claim" {
 
 test "keyframes on a notice's size scale its letters, and a fixed size for turning doesn't" {
   var zoomed = end_card()
-  edit terms = zoomed.master.layers[2]
+  edit terms = layer_in(edit zoomed, "terms")
   terms.y = 700
   if edit terms.text is some(text) { text.height = 26.5 }
 
   var turning = copy zoomed
-  turning.master.layers[2] = Layer { ..turning.master.layers[2], width: 577.5, height: 245 }
-  expect lines_for("web", turning) == [
+  layer_in(edit turning, "terms") = Layer {
+    ..layer_in(turning, "terms"),
+    width: 577.5,
+    height: 245,
+  }
+
+  expect lines_for(web, turning) == [
     "FAIL",
     "terms (for offer): takes 100 frames, never readable, needs 100 more",
     "frames 0-249: not shown",
     "frames 250-374: too small",
   ]
 
-  zoomed.master.layers[2].keyframes = Keyframes {
+  layer_in(edit zoomed, "terms").keyframes = Keyframes {
     width: [Keyframe { frame: 250, value: 560 }, Keyframe { frame: 260, value: 577.5 }],
     height: [Keyframe { frame: 250, value: 150 }, Keyframe { frame: 260, value: 245 }],
   }
 
-  expect lines_for("web", zoomed)
+  expect lines_for(web, zoomed)
     == ["PASS", "terms (for offer): takes 100 frames, readable for 114 (261-374)"]
 }
 
 fn end_card_saying(content: Str) -> Campaign {
-  var campaign = end_card_with_terms_from(320)
-  campaign.master.layers[2].text = Lettering { content, height: 30 }
+  var campaign = with_terms_from(end_card(), 320)
+  layer_in(edit campaign, "terms").text = Lettering { content, height: 30 }
   campaign
 }
 
 test "Amharic takes as long with the Ethiopic wordspace as with spaces" {
   gap = each(" ", "፡")
   var campaign = end_card_saying("ለአዲስ፡ደንበኞች፡ብቻ፡ውሎች፡እና፡ሁኔታዎች፡ተፈጻሚ፡ይሆናሉ።".replace("፡", gap))
-  expect lines_for("web", campaign) == [
+  expect lines_for(web, campaign) == [
     "FAIL",
     "terms (for offer): takes 90 frames, readable for 55 (320-374), needs 35 more",
     "frames 0-319: not shown",
   ]
 
   campaign.channels[1].reading_time.characters_per_minute = 300
-  expect lines_for("web", campaign)[1]
+  expect lines_for(web, campaign)[1]
     == "terms (for offer): takes 200 frames, readable for 55 (320-374), needs 145 more"
   expect check_campaign(end_card_saying(gap)) fails Mistake.notice_without_text("terms")
 }

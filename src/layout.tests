@@ -1,17 +1,14 @@
 import ./campaign { Campaign }
+import ./helpers { complaint, layer_in, lines_for }
 import ./samples { layouts_json, with_extra }
-import ./smallprint { Report, check_campaign }
-import ./summary { summarize }
+import ./smallprint { check_campaign }
 
 fn example() -> Campaign { Campaign.parse(layouts_json) }
 
 // Returns the report's lines for one of social's cuts, once it's seen that tv's haven't changed.
 fn social(campaign: Campaign, cut: Str) -> List<Text> {
-  report = check_campaign(campaign)
-  expect report.versions[..2] == check_campaign(example()).versions[..2]
-  versions = report.versions[2..].filter(version => version.cut == cut)
-  printed = summarize(Report { ..report, versions })
-  printed.lines()[..printed.lines().size - 1].map(line => "{line.trim()}")
+  expect check_campaign(campaign).versions[..2] == check_campaign(example()).versions[..2]
+  lines_for("social / tall / {cut}", campaign)
 }
 
 fn readable_for(frames: Str) -> Text {
@@ -29,14 +26,14 @@ test "without its layouts, only the example's first version passes" {
 test "a notice that's moved can be covered, but not by a hidden layer" {
   moved = `{"name": "terms", "y": 700}`
   expect social(with_extra(moved), "15s") == [
-    "FAIL social / tall / 15s (with narrow, extra)",
+    "FAIL (with narrow, extra)",
     readable_for("80 (100-179), needs 20 more"),
     "frames 0-99: not shown",
     "frames 180-249: covered by router",
     "frames 250-374: not shown",
   ]
   expect social(with_extra(moved + `, {"name": "router", "hidden": true}`), "15s")
-    == ["PASS social / tall / 15s (with narrow, extra)", readable_for("150 (100-249)")]
+    == ["PASS (with narrow, extra)", readable_for("150 (100-249)")]
 }
 
 test "the later layout wins" {
@@ -45,8 +42,8 @@ test "the later layout wins" {
   expect social(campaign, "6s").has("frames 0-149: cut off by the crop")
 
   campaign.layouts.insert(0, campaign.layouts.remove(2))
-  expect social(campaign, "15s")[0] == "PASS social / tall / 15s (with extra, narrow)"
-  expect social(campaign, "6s")[0] == "PASS social / tall / 6s (with extra, narrow, early)"
+  expect social(campaign, "15s")[0] == "PASS (with extra, narrow)"
+  expect social(campaign, "6s")[0] == "PASS (with extra, narrow, early)"
 }
 
 fn with_keyframes(tracks: Str) -> Campaign {
@@ -100,11 +97,6 @@ test "reading time follows the version's own text" {
   expect social(campaign, each("15s", "6s"))[1].contains("takes 125 frames")
 }
 
-fn complaint(campaign: Campaign) -> Text? {
-  _ = check_campaign(campaign) catch mistake { return mistake.message() }
-  none
-}
-
 fn complaint_of(layer: Str, fields: Str) -> Text? {
   complaint(with_extra("\{\"name\": \"{layer}\", {fields}}"))
 }
@@ -117,7 +109,7 @@ test "a change that resizes a linked notice has to give its letters' height itse
 
 test "other layers may be resized without it, even if they have text" {
   var campaign = with_extra(`{"name": "offer", "width": 400}, {"name": "router", "height": 9}`)
-  campaign.master.layers[0].text = campaign.master.layers[1].text
+  layer_in(edit campaign, "offer").text = layer_in(campaign, "terms").text
   expect complaint(campaign) is none
 }
 
@@ -131,7 +123,7 @@ test "one channel has to run a layout's crop and cut together" {
 test "a layout can't excuse a mistake in the master" {
   var campaign = with_extra(`{"name": "offer", "opacity": 100}`)
   campaign.layouts[2].channels = none
-  campaign.master.layers[0].opacity = 0
+  layer_in(edit campaign, "offer").opacity = 0
   expect complaint(campaign) == `the claim "offer" is never in the master's picture`
 }
 
@@ -139,19 +131,18 @@ test "a version is only checked once all of its layouts are applied" {
   var campaign = with_extra(`{"name": "terms", "last": 50}`)
   campaign.layouts[2].cuts = ["6s"]
   campaign.layouts.insert(0, campaign.layouts.remove(2))
-  expect social(campaign, "6s")[..2] == [
-    "FAIL social / tall / 6s (with extra, narrow, early)",
-    readable_for("51 (0-50), needs 49 more"),
-  ]
+  expect social(campaign, "6s")[..2]
+    == ["FAIL (with extra, narrow, early)", readable_for("51 (0-50), needs 49 more")]
 }
 
 test "two layouts that are each sound can clash in the one version that they share" {
   var campaign = with_extra(`{"name": "router", "last": 200}`)
+  var clashing = copy campaign
   campaign.layouts[1].layers.push(Change { name: "router", first: 200 })
   expect complaint(campaign) is none
 
-  campaign.layouts[1].layers[1].first = 201
-  expect complaint(campaign) == `in social / tall / 6s, the layer "router" ends before it begins`
+  clashing.layouts[1].layers.push(Change { name: "router", first: 201 })
+  expect complaint(clashing) == `in social / tall / 6s, the layer "router" ends before it begins`
 }
 
 test "layouts can't clash in a version that no channel runs" {
@@ -181,7 +172,7 @@ test "letters may fill the version's own box, and text that's no notice isn't ch
   expect complaint_of("terms", `"text": {"height": 150}`) is none
 
   var campaign = with_extra(`{"name": "offer", "text": {"content": "", "height": 999}}`)
-  campaign.master.layers[0].text = campaign.master.layers[1].text
+  layer_in(edit campaign, "offer").text = layer_in(campaign, "terms").text
   expect complaint(campaign) is none
 }
 

@@ -1,6 +1,7 @@
 // These tests run the real main on a simulated machine.
 import server/scenarios { CommandResult, run_command, start_command }
 import ./campaign { Channel }
+import ./helpers { layer_in }
 import ./layer { Layer, Lettering }
 import ./layout { Layout }
 import ./limits { Limits }
@@ -142,7 +143,7 @@ test "a Japanese notice is timed by its characters, on every channel" with scena
 test "a Korean notice is timed by its words, whatever its claim is written in" with scenarios {
   with_tool(() => {
     var campaign = tv_spot_with("신규 고객에 한함")
-    campaign.master.layers[0].text = Lettering { content: "半額", height: 90 }
+    layer_in(edit campaign, "offer").text = Lettering { content: "半額", height: 90 }
     expect run_on(campaign)
       == spot_passes("terms (for offer): takes 65 frames, readable for 100 (0-99)")
   })
@@ -150,14 +151,14 @@ test "a Korean notice is timed by its words, whatever its claim is written in" w
 
 test "a claim that's never in the master's picture is refused" with scenarios {
   var campaign = tv_spot()
-  offer = campaign.master.layers[0]
-  campaign.master.layers[0] = each(
+  offer = layer_in(campaign, "offer")
+  layer_in(edit campaign, "offer") = each(
     Layer { ..offer, first: 2500 },
     Layer { ..offer, first: 750 },
     Layer { ..offer, opacity: 0 },
     Layer { ..offer, x: 1920 },
   )
-  campaign.master.layers[1].last = 1
+  layer_in(edit campaign, "terms").last = 1
   with_tool(() => {
     expect run_on(campaign) == refusal(`the claim "offer" is never in the master's picture`)
   })
@@ -166,8 +167,8 @@ test "a claim that's never in the master's picture is refused" with scenarios {
 test "a faint sliver of a claim is accepted, though the cut leaves it out" with scenarios {
   with_tool(() => {
     var campaign = tv_spot()
-    offer = campaign.master.layers[0]
-    campaign.master.layers[0] = Layer { ..offer, first: 749, x: 1919.999, opacity: 0.001 }
+    offer = layer_in(campaign, "offer")
+    layer_in(edit campaign, "offer") = Layer { ..offer, first: 749, x: 1919.999, opacity: 0.001 }
     campaign.cuts[0].segments = [Span { first: 0, last: 748 }]
     expect run_on(campaign) == spot_passes("no notice is required")
   })
@@ -176,8 +177,8 @@ test "a faint sliver of a claim is accepted, though the cut leaves it out" with 
 test "a notice that's never shown fails, and isn't refused" with scenarios {
   with_tool(() => {
     var campaign = tv_spot()
-    terms = campaign.master.layers[1]
-    campaign.master.layers[1] = Layer { ..terms, first: 2500, last: max_frames - 1 }
+    terms = layer_in(campaign, "terms")
+    layer_in(edit campaign, "terms") = Layer { ..terms, first: 2500, last: max_frames - 1 }
     expect run_on(campaign) == spot_fails(
       "terms (for offer): takes 100 frames, never readable, needs 100 more",
       "frames 0-749: not shown",
@@ -189,7 +190,7 @@ test "a line break that's a control character doesn't join two words" with scena
   with_tool(() => {
     lines = ["New customers only.", "Minimum term applies.", "See site for details."]
     var campaign = tv_spot_with(lines.join("\u{3}"))
-    campaign.master.layers[1].last = 89
+    layer_in(edit campaign, "terms").last = 89
     expect run_on(campaign) == spot_fails(
       "terms (for offer): takes 100 frames, readable for 90 (0-89), needs 10 more",
       "frames 90-749: not shown",
@@ -305,7 +306,7 @@ test "a notice isn't read during a claim that's under an end card" with scenario
 fn run_with_limits(fields: Str, letters: PositiveLength) -> CommandResult {
   var campaign = end_card()
   campaign.channels[1].limits = json.decode_strict<Limits>("\{{fields}}")
-  if edit campaign.master.layers[2].text is some(text) { text.height = letters }
+  if edit layer_in(edit campaign, "terms").text is some(text) { text.height = letters }
   run_on(campaign)
 }
 

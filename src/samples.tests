@@ -3,11 +3,13 @@ import json
 import ./campaign { Campaign }
 import ./change { Change }
 import ./cut { Timeline }
+import ./helpers { layer_in }
 import ./layer { Layer, Lettering }
 import ./layout { Layout }
 import ./limits { Limits, Margins }
 import ./reading { ReadingTime }
 import ./rect { Rect }
+import ./units { Frame }
 import ./version { Version }
 
 pub const terms = Layer {
@@ -54,12 +56,23 @@ pub fn with_extra(changes: Str) -> Campaign {
 // Its versions are tv's, which asks for the notice during its claim, and then web's.
 pub const during_claim_json: [u8] = embed "../examples/during_claim.json"
 
-// The same, but the offer runs on under a card. Its layers are the offer, the card and the terms.
+pub const tv = "tv / square / full"
+pub const web = "web / square / full"
+
+// The offer is on frames 100 to 249, and the terms, which are in front, begin at 250.
+pub fn late_terms() -> Campaign { Campaign.parse(during_claim_json) }
+
+// The same, but the offer runs on under a card, which is behind the terms and begins with them.
 pub const end_card_json: [u8] = embed "../examples/end_card.json"
 
 pub fn end_card() -> Campaign { Campaign.parse(end_card_json) }
 
-// One version, which passes with no frame to spare. Its layers are the offer and then its terms.
+pub fn with_terms_from(take campaign: Campaign, first: Frame) -> Campaign {
+  layer_in(edit campaign, "terms").first = first
+  campaign
+}
+
+// One version, whose terms are in front of the offer, and pass with no frame to spare.
 pub fn tv_spot() -> Campaign {
   source = `
     {"master": {"width": 1920, "height": 1080, "frame_rate": 25, "frames": 750, "layers": [
@@ -79,6 +92,6 @@ pub fn tv_spot() -> Campaign {
 
 pub fn tv_spot_with(notice: Str) -> Campaign {
   var campaign = tv_spot()
-  campaign.master.layers[1].text = Lettering { content: notice, height: 30 }
+  layer_in(edit campaign, "terms").text = Lettering { content: notice, height: 30 }
   campaign
 }

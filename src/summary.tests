@@ -1,13 +1,14 @@
 import unicode
 import ./cut { Cut }
+import ./helpers { layer_in }
 import ./samples { broadband, end_card }
 import ./smallprint { VersionReport, check_campaign }
 
 test "every other kind of failure has its words" {
   var campaign = broadband()
   campaign.links[0].claim_layer = none
-  campaign.master.layers[2].first = 1
-  campaign.master.layers[2].keyframes.opacity[0].value = 1
+  layer_in(edit campaign, "terms").first = 1
+  layer_in(edit campaign, "terms").keyframes.opacity[0].value = 1
   campaign.channels[0].limits.min_text_height = 4
   campaign.channels[0].limits.margins.left = 30
   expect summarize(check_campaign(campaign)).lines()[..7] == [
