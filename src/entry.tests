@@ -1,8 +1,8 @@
 // Whole campaigns in which tv asks for the notice during its claim, and web doesn't.
 import json
-import ./campaign { Campaign, Mistake }
+import ./campaign { Campaign }
 import ./helpers { depth_of, layer_in, lines_for }
-import ./layer { Keyframes, Layer, Lettering }
+import ./layer { Layer }
 import ./layout { Layout }
 import ./link { Link }
 import ./samples { end_card, late_terms, tv, web, with_terms_from }
@@ -189,54 +189,4 @@ test "a notice's box can hide its own claim" {
     "terms (during offer): takes 100 frames, never readable, needs 100 more",
     "frames 100-249: claim covered by terms",
   ]
-}
-
-test "keyframes on a notice's size scale its letters, and a fixed size for turning doesn't" {
-  var zoomed = end_card()
-  edit terms = layer_in(edit zoomed, "terms")
-  terms.y = 700
-  if edit terms.text is some(text) { text.height = 26.5 }
-
-  var turning = copy zoomed
-  layer_in(edit turning, "terms") = Layer {
-    ..layer_in(turning, "terms"),
-    width: 577.5,
-    height: 245,
-  }
-
-  expect lines_for(web, turning) == [
-    "FAIL",
-    "terms (for offer): takes 100 frames, never readable, needs 100 more",
-    "frames 0-249: not shown",
-    "frames 250-374: too small",
-  ]
-
-  layer_in(edit zoomed, "terms").keyframes = Keyframes {
-    width: [Keyframe { frame: 250, value: 560 }, Keyframe { frame: 260, value: 577.5 }],
-    height: [Keyframe { frame: 250, value: 150 }, Keyframe { frame: 260, value: 245 }],
-  }
-
-  expect lines_for(web, zoomed)
-    == ["PASS", "terms (for offer): takes 100 frames, readable for 114 (261-374)"]
-}
-
-fn end_card_saying(content: Str) -> Campaign {
-  var campaign = with_terms_from(end_card(), 320)
-  layer_in(edit campaign, "terms").text = Lettering { content, height: 30 }
-  campaign
-}
-
-test "Amharic takes as long with the Ethiopic wordspace as with spaces" {
-  gap = each(" ", "፡")
-  var campaign = end_card_saying("ለአዲስ፡ደንበኞች፡ብቻ፡ውሎች፡እና፡ሁኔታዎች፡ተፈጻሚ፡ይሆናሉ።".replace("፡", gap))
-  expect lines_for(web, campaign) == [
-    "FAIL",
-    "terms (for offer): takes 90 frames, readable for 55 (320-374), needs 35 more",
-    "frames 0-319: not shown",
-  ]
-
-  campaign.channels[1].reading_time.characters_per_minute = 300
-  expect lines_for(web, campaign)[1]
-    == "terms (for offer): takes 200 frames, readable for 55 (320-374), needs 145 more"
-  expect check_campaign(end_card_saying(gap)) fails Mistake.notice_without_text("terms")
 }

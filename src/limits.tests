@@ -1,4 +1,7 @@
-import ./layer { Lettering }
+import ./helpers { layer_in, lines_for }
+import ./layer { Keyframes, Lettering }
+import ./samples { end_card, web }
+import ./track { Keyframe }
 
 const picture = Rect { x: 100, y: 50, width: 2000, height: 1000 }
 const box = Rect { x: 500, y: 500, width: 400, height: 100 }
@@ -61,4 +64,33 @@ test "the fastest possible move doesn't overflow" {
   from = Rect { x: -1_000_000, y: -1_000_000, width: 0, height: 0 }
   to = Rect { x: 1_000_000, y: 1_000_000, width: 1_000_000, height: 1_000_000 }
   expect not Limits { ..limits, max_speed: 10_000 }.is_still_enough(from, to, to, 1000)
+}
+
+test "keyframes on a notice's size scale its letters, and a fixed size for turning doesn't" {
+  var zoomed = end_card()
+  edit terms = layer_in(edit zoomed, "terms")
+  terms.y = 700
+  if edit terms.text is some(text) { text.height = 26.5 }
+
+  var turning = copy zoomed
+  layer_in(edit turning, "terms") = Layer {
+    ..layer_in(turning, "terms"),
+    width: 577.5,
+    height: 245,
+  }
+
+  expect lines_for(web, turning) == [
+    "FAIL",
+    "terms (for offer): takes 100 frames, never readable, needs 100 more",
+    "frames 0-249: not shown",
+    "frames 250-374: too small",
+  ]
+
+  layer_in(edit zoomed, "terms").keyframes = Keyframes {
+    width: [Keyframe { frame: 250, value: 560 }, Keyframe { frame: 260, value: 577.5 }],
+    height: [Keyframe { frame: 250, value: 150 }, Keyframe { frame: 260, value: 245 }],
+  }
+
+  expect lines_for(web, zoomed)
+    == ["PASS", "terms (for offer): takes 100 frames, readable for 114 (261-374)"]
 }

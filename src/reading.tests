@@ -1,3 +1,11 @@
+import server/scenarios
+import ./campaign { Campaign, Channel, Mistake }
+import ./helpers { layer_in, lines_for }
+import ./layer { Lettering }
+import ./main { refusal, run_on, spot_fails, spot_passes }
+import ./samples { end_card, japanese_terms, tv_spot_with, web, with_terms_from }
+import ./smallprint { check_campaign }
+
 fn frames(time: ReadingTime, text: Str, rate: FrameRate) -> Int {
   time.required_frames(TextSize.measure(text), rate)
 }
@@ -175,4 +183,66 @@ test "a text measures as what a viewer sees of it" (pieces: List<Piece>) {
 
 test "in any text, every gap measures just as a space does" (pieces: List<Text>) {
   expect TextSize.measure(pieces.join(each(Gap.all).written)) == TextSize.measure(pieces.join(" "))
+}
+
+test "a Japanese notice is timed by its characters, on every channel" with scenarios {
+  var campaign = tv_spot_with(japanese_terms)
+  other = Channel { ..campaign.channels[0], name: "web" }
+  campaign.channels[0].reading_time.characters_per_minute = 240
+  expect run_on(campaign) == spot_fails(
+    "terms (for offer): takes 325 frames, readable for 100 (0-99), needs 225 more",
+    "frames 100-749: not shown",
+  )
+
+  campaign.channels.push(other)
+  expect run_on(campaign)
+    == refusal(`the channel "web" needs characters_per_minute to time the notice "terms"`)
+}
+
+test "a Korean notice is timed by its words, whatever its claim is written in" with scenarios {
+  var campaign = tv_spot_with("신규 고객에 한함")
+  layer_in(edit campaign, "offer").text = Lettering { content: "半額", height: 90 }
+  expect run_on(campaign)
+    == spot_passes("terms (for offer): takes 65 frames, readable for 100 (0-99)")
+}
+
+test "a line break that's a control character doesn't join two words" with scenarios {
+  lines = ["New customers only.", "Minimum term applies.", "See site for details."]
+  var campaign = tv_spot_with(lines.join("\u{3}"))
+  layer_in(edit campaign, "terms").last = 89
+  expect run_on(campaign) == spot_fails(
+    "terms (for offer): takes 100 frames, readable for 90 (0-89), needs 10 more",
+    "frames 90-749: not shown",
+  )
+}
+
+test "invisible characters add no words and no characters" with scenarios {
+  var campaign = tv_spot_with("\u{3}Con\u{ad}ditions\u{7f} \u{3}app\u{200b}ly\u{3}")
+  expect run_on(campaign)
+    == spot_passes("terms (for offer): takes 60 frames, readable for 100 (0-99)")
+
+  campaign.channels[0].reading_time.characters_per_minute = 600
+  expect run_on(campaign)
+    == spot_passes("terms (for offer): takes 88 frames, readable for 100 (0-99)")
+}
+
+fn end_card_saying(content: Str) -> Campaign {
+  var campaign = with_terms_from(end_card(), 320)
+  layer_in(edit campaign, "terms").text = Lettering { content, height: 30 }
+  campaign
+}
+
+test "Amharic takes as long with the Ethiopic wordspace as with spaces" {
+  gap = each(" ", "፡")
+  var campaign = end_card_saying("ለአዲስ፡ደንበኞች፡ብቻ፡ውሎች፡እና፡ሁኔታዎች፡ተፈጻሚ፡ይሆናሉ።".replace("፡", gap))
+  expect lines_for(web, campaign) == [
+    "FAIL",
+    "terms (for offer): takes 90 frames, readable for 55 (320-374), needs 35 more",
+    "frames 0-319: not shown",
+  ]
+
+  campaign.channels[1].reading_time.characters_per_minute = 300
+  expect lines_for(web, campaign)[1]
+    == "terms (for offer): takes 200 frames, readable for 55 (320-374), needs 145 more"
+  expect check_campaign(end_card_saying(gap)) fails Mistake.notice_without_text("terms")
 }

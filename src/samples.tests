@@ -45,9 +45,11 @@ pub fn broadband() -> Campaign { Campaign.parse(broadband_json) }
 // Its versions are tv's 15s and 6s, which are wide, and then social's, which are tall.
 pub const layouts_json: [u8] = embed "../examples/layouts.json"
 
+pub fn layouts_example() -> Campaign { Campaign.parse(layouts_json) }
+
 // That example with a third layout, "extra", which makes these changes for social.
 pub fn with_extra(changes: Str) -> Campaign {
-  var campaign = Campaign.parse(layouts_json)
+  var campaign = layouts_example()
   layers = json.decode_strict<List<Change>>("[{changes}]")
   campaign.layouts.push(Layout { name: "extra", channels: ["social"], layers })
   campaign
@@ -64,6 +66,7 @@ pub fn late_terms() -> Campaign { Campaign.parse(during_claim_json) }
 
 // The same, but the offer runs on under a card, which is behind the terms and begins with them.
 pub const end_card_json: [u8] = embed "../examples/end_card.json"
+pub const end_card_report: [u8] = embed "../examples/end_card.txt"
 
 pub fn end_card() -> Campaign { Campaign.parse(end_card_json) }
 
@@ -89,6 +92,9 @@ pub fn tv_spot() -> Campaign {
     `
   Campaign.parse(source)
 }
+
+pub const japanese_terms =
+  "新規のお客様に限ります。最低契約期間は二十四か月です。十三か月目から通常料金になります。"
 
 pub fn tv_spot_with(notice: Str) -> Campaign {
   var campaign = tv_spot()
