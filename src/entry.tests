@@ -1,13 +1,16 @@
 // Whole campaigns in which tv asks for the notice during its claim, and web doesn't.
 import json
 import ./campaign { Campaign }
+import ./change { Change }
 import ./helpers { depth_of, layer_in, lines_for }
 import ./layer { Layer }
 import ./layout { Layout }
 import ./link { Link }
-import ./samples { end_card, late_terms, tv, web, with_terms_from }
+import ./samples { early_terms, end_card, late_terms, tv, web, with_terms_from }
 import ./smallprint { check_campaign }
+import ./span { Span }
 import ./track { Keyframe }
+import ./units { Frame, Percent }
 
 test "a notice passes with exactly its reading time during the claim, and not with a frame less" {
   expect lines_for(tv, with_terms_from(late_terms(), 150))
@@ -20,7 +23,7 @@ test "a notice passes with exactly its reading time during the claim, and not wi
 }
 
 test "a claim that ends or leaves the crop too soon fails its notice, with no range" {
-  var brief = with_terms_from(late_terms(), 0), sliding = with_terms_from(late_terms(), 0)
+  var brief = early_terms(), sliding = early_terms()
   layer_in(edit brief, "offer").last = 159
   layer_in(edit sliding, "offer").keyframes.x = [
     Keyframe { frame: 100, value: 700 },
@@ -35,7 +38,7 @@ test "a claim that ends or leaves the crop too soon fails its notice, with no ra
 }
 
 test "frames keep the cut's own numbers, and a range ends with the claim" {
-  var campaign = with_terms_from(late_terms(), 0)
+  var campaign = early_terms()
   campaign.cuts[0].segments[0].first = 50
   campaign.master.layers.push(Layer {
     name: "router",
@@ -154,6 +157,26 @@ test "a card that a layout hides covers no claim" {
   expect lines_for(tv, campaign) == ["PASS (with bare)", read_on_card]
 }
 
+test "a card that a layout moves covers the claim, in a cut that repeats and reorders frames" {
+  var campaign = early_terms()
+  card = Layer { name: "card", x: 0, y: 0, width: 100, height: 200 }
+  campaign.master.layers.insert(depth_of(campaign, "terms"), card)
+  change = Change { name: "card", x: 700, y: 300, width: 500, first: 200 }
+  campaign.layouts = [Layout { name: "moved", layers: [change] }]
+  campaign.cuts[0].segments = [
+    Span { first: 200, last: 249 },
+    Span { first: 200, last: 259 },
+    Span { first: 140, last: 199 },
+  ]
+  expect lines_for(web, campaign)
+    == ["PASS (with moved)", "terms (for offer): takes 100 frames, readable for 170 (0-169)"]
+  expect lines_for(tv, campaign) == [
+    "FAIL (with moved)",
+    "terms (during offer): takes 100 frames, readable for 60 (110-169), needs 40 more",
+    "frames 0-99 (master 200-249, 200-249): claim covered by card",
+  ]
+}
+
 test "a claim that's covered throughout is still kept, and each layer that hides it is named" {
   var campaign = end_card()
   campaign.cuts[0].segments[0].first = 250
@@ -181,8 +204,31 @@ test "a covered claim is given beside the notice's own faults, in that claim's e
   ]
 }
 
+fn held(values: [(Frame, Percent)]) -> List<Keyframe> {
+  values.map(((frame, value)) => Keyframe { frame, value, easing: :hold })
+}
+
+test "ranges that begin together come in the order in which their faults first occur" {
+  var campaign = early_terms()
+  var card = Layer { name: "card", x: 0, y: 0, width: 1920, height: 1080 }
+  card.keyframes.opacity = held([(0, 0), (120, 100), (130, 0), (190, 100), (200, 0)])
+  campaign.master.layers.push(card)
+  layer_in(edit campaign, "terms").keyframes.opacity = held([(0, 100), (190, 50), (200, 100)])
+  expect lines_for(web, campaign)
+    == ["PASS", "terms (for offer): takes 100 frames, readable for 175 (200-374)"]
+  expect lines_for(tv, campaign) == [
+    "FAIL",
+    "terms (during offer): takes 100 frames, readable for 60 (130-189), needs 40 more",
+    "frames 120-129: covered by card",
+    "frames 120-129: claim covered by card",
+    "frames 190-199: covered by card",
+    "frames 190-199: claim covered by card",
+    "frames 190-199: too faint",
+  ]
+}
+
 test "a notice's box can hide its own claim" {
-  var campaign = with_terms_from(late_terms(), 0)
+  var campaign = early_terms()
   layer_in(edit campaign, "offer") = Layer { ..layer_in(campaign, "offer"), y: 900, height: 150 }
   expect lines_for(tv, campaign) == [
     "FAIL",

@@ -1,7 +1,9 @@
+import ./campaign { Campaign }
 import ./helpers { layer_in, lines_for }
 import ./layer { Keyframes, Lettering }
-import ./samples { end_card, web }
+import ./samples { early_terms, end_card, web }
 import ./track { Keyframe }
+import ./units { Coordinate }
 
 const picture = Rect { x: 100, y: 50, width: 2000, height: 1000 }
 const box = Rect { x: 500, y: 500, width: 400, height: 100 }
@@ -93,4 +95,30 @@ test "keyframes on a notice's size scale its letters, and a fixed size for turni
 
   expect lines_for(web, zoomed)
     == ["PASS", "terms (for offer): takes 100 frames, readable for 114 (261-374)"]
+}
+
+// The limit is a third of a pixel a frame, and the terms take 300 frames to glide from 680.
+fn gliding_to(end: Coordinate) -> Campaign {
+  var campaign = early_terms()
+  campaign.master.frame_rate = 30
+  campaign.crops[0].height = 1000
+  campaign.channels.retain(channel => channel.name == "web")
+  campaign.channels[0].limits.max_speed = 1
+
+  edit terms = layer_in(edit campaign, "terms")
+  terms.y = 800
+  terms.last = 300
+  terms.keyframes.x = [Keyframe { frame: 0, value: 680 }, Keyframe { frame: 300, value: end }]
+  campaign
+}
+
+test "a glide that's exactly on the speed limit fails wherever rounding lengthens a step" {
+  lines = lines_for(web, gliding_to(780))
+  expect lines[..2]
+    == ["FAIL", "terms (for offer): takes 120 frames, readable for 2 (0-1), needs 118 more"]
+  expect lines[2..]
+    == List.filled_by(100, at => "frame {2 + 3 * at}: moving too fast")
+      + ["frames 301-374: not shown"]
+  expect lines_for(web, gliding_to(779))
+    == ["PASS", "terms (for offer): takes 120 frames, readable for 301 (0-300)"]
 }

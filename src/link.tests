@@ -1,7 +1,8 @@
 import tasks
 import ./cut { Timeline }
+import ./helpers { layer_in, lines_for }
 import ./layer { Layer }
-import ./samples { offer, terms, version_of }
+import ./samples { early_terms, late_terms, offer, terms, tv, version_of, web, with_terms_from }
 import ./units { Percent }
 
 const offer_needs_terms = Link { claim_layer: "offer", notice: "terms" }
@@ -42,6 +43,31 @@ test "a claim may need several notices" {
   layers = [offer, terms, Layer { ..terms, name: "rate", y: 50, last: 1 }]
   links = [Link { claim_layer: "offer", notice: "rate" }, offer_needs_terms]
   expect shortfalls(layers, [0, 1, 2, 3], links) == [("terms", 0), ("rate", 2)]
+}
+
+test "two notices may be read on the same frames" {
+  var campaign = with_terms_from(late_terms(), 150)
+  campaign.master.layers.push(Layer { ..layer_in(campaign, "terms"), name: "rate", y: 700 })
+  campaign.links.push(Link { claim_layer: "offer", notice: "rate" })
+  expect lines_for(tv, campaign) == [
+    "PASS",
+    "terms (during offer): takes 100 frames, readable for 100 (150-249)",
+    "rate (during offer): takes 100 frames, readable for 100 (150-249)",
+  ]
+}
+
+test "one linked copy of a notice can't stand in for another" {
+  var campaign = early_terms()
+  campaign.master.layers.push(Layer { ..layer_in(campaign, "terms"), name: "again", first: 100 })
+  layer_in(edit campaign, "terms").last = 99
+  campaign.links.push(Link { claim_layer: "offer", notice: "again" })
+  expect lines_for(web, campaign)[0] == "PASS"
+  expect lines_for(tv, campaign) == [
+    "FAIL",
+    "terms (during offer): takes 100 frames, never readable, needs 100 more",
+    "frames 100-249: not shown",
+    "again (during offer): takes 100 frames, readable for 150 (100-249)",
+  ]
 }
 
 test "a shared notice is reported once, with the claims that were kept" {

@@ -1,7 +1,8 @@
 // These tests run the real main on a simulated machine.
 import server/scenarios { CommandResult, run_command, start_command }
 import ./samples {
-  broadband_json, during_claim_json, end_card_json, end_card_report, layouts_json, tv_spot,
+  broadband_json, during_claim_json, early_terms, end_card_json, end_card_report, layouts_json,
+  tv_spot,
 }
 
 const broadband_report: [u8] = embed "../examples/broadband.txt"
@@ -52,6 +53,17 @@ test "it exits with 0 when every version passes" with scenarios {
     outcome = run_edited(`{"claim": "offer", "notice": "terms"}`, "")
     expect outcome.exit_code == 0 and outcome.stdout.ends_with("6 of 6 versions passed\n")
   })
+}
+
+test "the whole report on a campaign that passes" with scenarios {
+  lines = [
+    "PASS tv / square / full",
+    "  terms (during offer): takes 100 frames, readable for 150 (100-249)",
+    "PASS web / square / full",
+    "  terms (for offer): takes 100 frames, readable for 375 (0-374)",
+    "2 of 2 versions passed",
+  ]
+  expect run_on(early_terms()) == CommandResult { exit_code: 0, stdout: lines.join("\n") + "\n" }
 }
 
 test "the report as JSON" with scenarios {

@@ -64,7 +64,10 @@ pub const web = "web / square / full"
 // The offer is on frames 100 to 249, and the terms, which are in front, begin at 250.
 pub fn late_terms() -> Campaign { Campaign.parse(during_claim_json) }
 
-// The same, but the offer runs on under a card, which is behind the terms and begins with them.
+// The same, but the terms are there from the start, so both versions pass.
+pub fn early_terms() -> Campaign { with_terms_from(late_terms(), 0) }
+
+// As in `late_terms`, but the offer runs on under a card that comes in just behind the terms.
 pub const end_card_json: [u8] = embed "../examples/end_card.json"
 pub const end_card_report: [u8] = embed "../examples/end_card.txt"
 

@@ -1,5 +1,8 @@
 import ./campaign { Mistake }
-import ./samples { broadband }
+import ./helpers { depth_of, layer_in }
+import ./layer { Lettering }
+import ./samples { broadband, early_terms }
+import ./summary { summarize }
 import ./units { FrameRate }
 
 fn summary(version: VersionReport) -> Text {
@@ -21,6 +24,19 @@ test "each channel's cuts are checked in each of its crops, by its own rules" {
   ]
 }
 
+test "versions follow the campaign's own list of crops, and a repeated name adds none" {
+  var campaign = early_terms()
+  campaign.crops.push(Crop { name: "wide", x: 0, y: 0, width: 1920, height: 1080 })
+  campaign.channels[0].crops = ["wide", "square", "wide"]
+  campaign.channels[1].crops = ["wide"]
+  expect summarize(check_campaign(campaign)).lines().filter(line => not line.starts_with(" ")) == [
+    "PASS tv / square / full",
+    "PASS tv / wide / full",
+    "PASS web / wide / full",
+    "3 of 3 versions passed",
+  ]
+}
+
 test "adding the extra frames mends a version, and adding one fewer doesn't" {
   added = each(42, 43)
   var campaign = broadband()
@@ -39,6 +55,31 @@ test "a campaign with a mistake gets no verdict" {
   var campaign = broadband()
   campaign.links[0].claim_layer = "ofer"
   expect check_campaign(campaign) fails Mistake.unknown(:layer, "ofer")
+}
+
+// A designer might expect each of these to fail or be mentioned, but none is checked.
+type Oversight = narrow_box | text_behind | unlinked_notice | layer_never_shown
+
+test "a box's width, text behind a notice, and layers that no link names go unremarked" {
+  var campaign = early_terms()
+  terms = layer_in(campaign, "terms")
+  match each(Oversight.all) {
+    :narrow_box => layer_in(edit campaign, "terms").width = 1
+    :text_behind => {
+      text = Lettering { content: "Half price", height: 90 }
+      campaign.master.layers.insert(depth_of(campaign, "terms"), Layer {
+        ..terms,
+        name: "price",
+        text,
+      })
+    }
+    :unlinked_notice =>
+      campaign.master.layers.push(Layer { ..terms, name: "rate", y: 700, last: 1 })
+    :layer_never_shown =>
+      campaign.master.layers.push(Layer { ..terms, name: "router", text: none, first: 1800 })
+  }
+
+  expect check_campaign(campaign) == check_campaign(early_terms())
 }
 
 // On tv, the terms take 3.5 seconds.

@@ -1,10 +1,10 @@
 // Which campaigns are refused for their layouts, and with what words.
 import server/scenarios
-import ./change { Change }
-import ./helpers { complaint, layer_in }
+import ./change { Change, TextChange }
+import ./helpers { complaint, layer_in, lines_for }
 import ./layout { Layout }
 import ./main { refusal, run_on }
-import ./samples { layouts_example, with_extra }
+import ./samples { early_terms, layouts_example, tv, web, with_extra }
 
 test "a change that doesn't fit its layer is refused" with scenarios {
   (changes, message) = each(
@@ -85,6 +85,21 @@ test "a layout can't excuse a mistake in the master" {
   campaign.layouts[2].channels = none
   layer_in(edit campaign, "offer").opacity = 0
   expect complaint(campaign) == `the claim "offer" is never in the master's picture`
+}
+
+fn rewording(name: Str, content: Str) -> Layout {
+  Layout { name, layers: [Change { name: "terms", text: TextChange { content } }] }
+}
+
+test "a notice may be blank until a later layout mends it, in each version" with scenarios {
+  var campaign = early_terms()
+  spare = Layout { name: "spare", layers: [] }
+  campaign.layouts = [rewording("blank", " "), rewording("short", "Terms apply"), spare]
+  lines = lines_for(each(tv, web), campaign)
+  expect lines[0] == "PASS (with blank, short, spare)" and lines[1].contains("takes 60 frames")
+
+  campaign.layouts[1].channels = ["tv"]
+  expect run_on(campaign) == refusal(`in web / square / full, the notice "terms" has no text`)
 }
 
 test "two layouts that are each sound can clash in the one version that they share" {
