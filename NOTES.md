@@ -19,9 +19,10 @@ None.
 
 ### Reading a notice
 - Each notice is timed alone, even if another is on screen with it, and takes at least one frame to read.
+- Every notice that's linked to a kept claim is required, even if two of them say the same thing.
 - A claim that's shown several times needs one long enough stretch, and not one for each showing.
 - Movement is measured from the cut's previous frame, even across a splice, and even if `during_claim` skips that frame. So a splice doesn't break reading if the notice stays in place, but a jump at a splice or as the claim appears is movement. So is the last step of a slide that the viewer sees.
-- A translucent layer covers a notice, however faint it is. A layer with no opacity, width or height isn't shown, so it covers nothing and keeps no claim.
+- A translucent layer covers a notice, however faint it is. A layer with no opacity, width or height isn't shown, so it covers nothing and keeps no claim. A layer behind a notice never counts against it, even if it has text.
 
 ### A notice's text
 - A notice's content is plain text, with no markup. Punctuation that stands alone is a word.
@@ -30,7 +31,7 @@ None.
 - A character's script is the one that Unicode gives it. So signs that several scripts share, such as 。, ー and ฿, don't call for `characters_per_minute`.
 
 ### The report
-- Versions are listed by channel, then crop, then cut, in the order of the campaign's own lists. Failing ranges are listed by their first frame.
+- Versions are listed by channel, then crop, then cut, in the order of the campaign's own lists. Failing ranges are listed by their first frame, and in a tie by which fault first occurs in the entry.
 - A layer is only named as in the way if it covers some of the notice inside the crop.
 - A notice that's cut off by the crop isn't also reported as being in the margin.
 - A notice that's readable throughout a cut that's too short gets its extra frames, and no failing range.
@@ -38,6 +39,7 @@ None.
 
 ### What's accepted
 - A cut may reorder or repeat the master's frames, and a layer's frames and keyframes may run past the end of the master.
+- A layer that no link names may have any text, or never be shown. The report only mentions it if it's in the way.
 - A campaign may have no links, or hide a claim in every version. A version that then requires no notice passes, and says so.
 
 ### Layouts
