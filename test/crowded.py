@@ -2,8 +2,8 @@
 # The proofs stop at the library's report. This checks all of both printed forms, on a campaign in
 # which every list is long: versions, notices, claims, failing ranges and their master frames.
 import json
-import os
-import subprocess
+
+from support import failing_report
 
 CHANNELS = [f"channel {n}" for n in range(30)]
 NOTICES = [f"notice {n}" for n in range(20)]
@@ -28,13 +28,6 @@ campaign = {
 }
 
 
-def report(*flags):
-    run = subprocess.run([os.environ["PROGRAM"], *flags], input=json.dumps(campaign), text=True,
-                         capture_output=True)
-    assert run.returncode == 1, run.stderr
-    return run.stdout
-
-
 def check_plain():
     failures = [f"    frames 0-39 (master {', '.join(map(str, PLAYED))}): too faint"]
     failures += [f"    frame {at} (master {PLAYED[at]}): covered by banner"
@@ -46,7 +39,8 @@ def check_plain():
             lines.append(f"  {notice} (for {', '.join(CLAIMS)}): "
                          "takes 600 frames, never readable, needs 600 more")
             lines += failures
-    assert report().splitlines() == lines + ["0 of 30 versions passed"]
+    report = failing_report("plain", campaign)
+    assert report.splitlines() == lines + ["0 of 30 versions passed"]
 
 
 def check_json():
@@ -63,7 +57,8 @@ def check_json():
     versions = [{"channel": channel, "crop": "strip", "cut": "montage", "layouts": [],
                  "during_claim": False, "passes": False, "notices": notices}
                 for channel in CHANNELS]
-    assert json.loads(report("--json")) == {"passes": False, "versions": versions}
+    report = failing_report("JSON", campaign, "--json")
+    assert json.loads(report) == {"passes": False, "versions": versions}
 
 
 check_plain()

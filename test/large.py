@@ -1,75 +1,48 @@
 #!/usr/bin/env python3
 # Runs the built program on the longest master that it allows, and on a campaign of many versions.
-import json
-import os
-import subprocess
-import time
+from support import (LONGEST_MASTER, TERMS_BOX, campaign, check_late_claim, failing_report,
+                     failing_versions, layer_in)
 
 
-def campaign(frames, props, crops, cuts, channels):
+def drifting_props(frames, props, crops=1, cuts=1, channels=1):
     """Props drift over the top of the picture, and a logo covers the terms on the middle frame."""
-    box = {"x": 500, "y": 900, "width": 600, "height": 60}
     drift = [{"frame": at * (frames - 1) // 20, "value": at % 2 * 1800, "easing": "ease_in_out"}
              for at in range(21)]
-    layers = [{"name": "terms", **box, "text": {"content": "Terms apply", "height": 40}},
-              {"name": "logo", **box, "first": frames // 2, "last": frames // 2}]
-    layers += [{"name": f"prop {n}", **box, "y": 0, "keyframes": {"x": drift}} for n in range(props)]
-    return {
-        "master": {"width": 1920, "height": 1080, "frame_rate": 50, "frames": frames,
-                   "layers": layers},
-        "links": [{"claim": "prop 0", "notice": "terms"}],
-        "crops": [{"name": f"crop {n}", "x": n, "y": 0, "width": 1440, "height": 1080}
-                  for n in range(crops)],
-        "cuts": [{"name": f"cut {n}", "segments": [{"first": 0, "last": frames - 1 - n}]}
-                 for n in range(cuts)],
-        "channels": [{"name": f"channel {n}", "limits": {"min_text_height": 3},
-                      "reading_time": {"words_per_minute": 300, "min_seconds": frames // 50}}
-                     for n in range(channels)],
-    }
+    layers = [{"name": "logo", **TERMS_BOX, "first": frames // 2, "last": frames // 2}]
+    layers += [{"name": f"prop {n}", **TERMS_BOX, "y": 0, "keyframes": {"x": drift}}
+               for n in range(props)]
+    return campaign(
+        frames, layers, claims=["prop 0"],
+        channels=[f"channel {n}" for n in range(channels)],
+        crops=[{"name": f"crop {n}", "x": n, "y": 0, "width": 1440, "height": 1080}
+               for n in range(crops)],
+        cuts=[{"name": f"cut {n}", "segments": [{"first": 0, "last": frames - 1 - n}]}
+              for n in range(cuts)])
 
 
-def check(frames, props, crops=1, cuts=1, channels=1):
-    source = json.dumps(campaign(frames, props, crops, cuts, channels))
-    started = time.monotonic()
-    run = subprocess.run([os.environ["PROGRAM"], "--json"], input=source, text=True,
-                         capture_output=True)
-    seconds = time.monotonic() - started
-    assert run.returncode == 1, run.stderr
-
-    versions = json.loads(run.stdout)["versions"]
-    assert len(versions) == crops * cuts * channels
+def check_covered_notice(frames, props, crops=1, cuts=1, channels=1):
+    count = crops * cuts * channels
+    versions = failing_versions(f"{count} versions, {frames} frames, {props} props",
+                                drifting_props(frames, props, crops, cuts, channels))
+    assert len(versions) == count
     middle = {"first": frames // 2, "last": frames // 2}
     for version in versions:
         [notice] = version["notices"]
         assert notice["extra_frames"] == frames // 2, notice
         assert notice["failures"] == [{"fault": {"kind": "covered", "layer": "logo"},
                                        "frames": middle, "master_frames": [middle]}], notice
-    print(f"{len(versions)} versions, {frames} frames, {props} props: {seconds:.1f} s")
-
-
-def run_late_claim(final_x):
-    """The claim slides in from the right, and is nearest on the longest master's last frame."""
-    late = campaign(frames=1_000_000, props=1, crops=1, cuts=1, channels=1)
-    late["master"]["layers"][-1]["keyframes"] = {
-        "x": [{"frame": 0, "value": 9000}, {"frame": 999_999, "value": final_x}]}
-    run = subprocess.run([os.environ["PROGRAM"]], input=json.dumps(late), text=True,
-                         capture_output=True)
-    return run.returncode, run.stderr
 
 
 def check_during_claims(frames, props):
     """Every prop is a claim on the terms, and each has an equal turn in the picture."""
-    source = campaign(frames, props, crops=1, cuts=1, channels=1)
+    source = drifting_props(frames, props)
     source["channels"][0]["reading_time"]["during_claim"] = True
     source["links"] = [{"claim": f"prop {n}", "notice": "terms"} for n in range(props)]
     turn = frames // props
-    for n, prop in enumerate(source["master"]["layers"][2:]):
-        prop.update(first=n * turn, last=(n + 1) * turn - 1, keyframes={})
-    run = subprocess.run([os.environ["PROGRAM"], "--json"], input=json.dumps(source), text=True,
-                         capture_output=True)
-    assert run.returncode == 1, run.stderr
+    for n in range(props):
+        layer_in(source, f"prop {n}").update(first=n * turn, last=(n + 1) * turn - 1, keyframes={})
 
-    [version] = json.loads(run.stdout)["versions"]
+    [version] = failing_versions(f"{props} claims in turn", source)
     assert len(version["notices"]) == props
     for n, entry in enumerate(version["notices"]):
         covered = int(n * turn == frames // 2)
@@ -80,22 +53,24 @@ def check_during_claims(frames, props):
 
 
 def check_covered_claim(frames, props):
-    """The props drift together, so each of the others hides the first on every frame."""
-    source = campaign(frames, props, crops=1, cuts=1, channels=1)
+    """The props drift together, so each of the others covers the first on every frame."""
+    source = drifting_props(frames, props)
     source["channels"][0]["reading_time"]["during_claim"] = True
     source["crops"][0]["width"] = 1920
-    run = subprocess.run([os.environ["PROGRAM"]], input=json.dumps(source), text=True,
-                         capture_output=True)
-    assert run.returncode == 1, run.stderr
-    assert run.stdout.splitlines()[2:-1] == [
+    report = failing_report(f"a claim under {props - 1} props", source)
+    assert report.splitlines()[2:-1] == [
         *(f"    frames 0-{frames - 1}: claim covered by prop {n}" for n in range(1, props)),
-        f"    frame {frames // 2}: covered by logo"], run.stdout
+        f"    frame {frames // 2}: covered by logo"], report
 
 
-check(frames=1_000_000, props=20)
-check_covered_claim(frames=1_000_000, props=10)
-check_during_claims(frames=1_000_000, props=100)
-check(frames=3000, props=200, crops=5, cuts=5, channels=4)
-assert run_late_claim(1919.999) == (0, "")
-assert run_late_claim(1920) == (
-    2, 'smallprint: the claim "prop 0" is never in the master\'s picture\n')
+def master_that_moves_claim(keyframes):
+    source = drifting_props(LONGEST_MASTER, props=1)
+    layer_in(source, "prop 0")["keyframes"] = keyframes
+    return source
+
+
+check_covered_notice(LONGEST_MASTER, props=20)
+check_covered_notice(frames=3000, props=200, crops=5, cuts=5, channels=4)
+check_covered_claim(LONGEST_MASTER, props=10)
+check_during_claims(LONGEST_MASTER, props=100)
+check_late_claim(master_that_moves_claim)
