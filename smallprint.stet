@@ -10,6 +10,7 @@ import ./src/layer
 import ./src/layout
 import ./src/limits
 import ./src/link
+import ./src/mistake
 import ./src/notice
 import ./src/reading
 import ./src/smallprint as checker
@@ -63,10 +64,10 @@ pub type NoticeReport = notice.NoticeReport
 pub type Failure = failure.Failure
 pub type Fault = version.Fault
 pub type Obstruction = version.Obstruction
-pub type Mistake = campaign.Mistake
-pub type Part = campaign.Part
+pub type Mistake = mistake.Mistake
+pub type Part = mistake.Part
 pub type LimitName = limits.LimitName
-pub type VersionName = campaign.VersionName
+pub type VersionName = mistake.VersionName
 
 // Checks every version. Fails if the campaign's parts don't fit together.
 pub fn check_campaign(supplied: Campaign) -> Report fails Mistake {

@@ -1,8 +1,9 @@
 import server/scenarios
-import ./campaign { Campaign, Channel, Mistake }
+import ./campaign { Campaign, Channel }
 import ./helpers { layer_in, lines_for }
 import ./layer { Lettering }
 import ./main { refusal, run_on, spot_fails, spot_passes }
+import ./mistake { Mistake }
 import ./samples { end_card, japanese_terms, tv_spot_with, web, with_terms_from }
 import ./smallprint { check_campaign }
 

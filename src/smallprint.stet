@@ -167,7 +167,7 @@ spec fn loses_no_claim(campaign: Campaign, choice: Choice) -> Bool {
   }
 }
 
-// Fails with a campaign.Mistake if the campaign's parts don't fit together.
+// Fails with a Mistake if the campaign's parts don't fit together.
 pub fn check_campaign(campaign: Campaign) -> Report {
   claim succeeds == is_valid(campaign)
   claim if succeeds { leaves_nothing_out(campaign) }

@@ -1,6 +1,6 @@
-import ./campaign { Mistake }
 import ./helpers { depth_of, layer_in }
 import ./layer { Lettering }
+import ./mistake { Mistake }
 import ./samples { broadband, early_terms }
 import ./summary { summarize }
 import ./units { FrameRate }

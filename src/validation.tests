@@ -1,17 +1,14 @@
 // Which campaigns are refused for their master, links, crops, cuts or channels, and with what
 // words.
-import json
 import server/scenarios { CommandResult }
-import ./campaign { Campaign, Channel }
 import ./helpers { complaint, layer_in }
-import ./layer { Keyframes, Layer, Lettering }
-import ./limits { Limits, Margins }
-import ./link { Link }
+import ./layer { Keyframes, Lettering }
+import ./limits { Margins }
 import ./main { refusal, run_on, spot_fails, spot_passes }
 import ./samples { broadband, end_card, end_card_report, japanese_terms, tv_spot, tv_spot_with }
 import ./span { Span }
 import ./track { Keyframe }
-import ./units { Percent, PositiveLength, Thousandths, max_frames }
+import ./units { Percent, Thousandths }
 
 // Returns what's wrong with the example after a change to it.
 fn complaint_after(change: fn(edit Campaign)) -> Text? {
