@@ -5,7 +5,7 @@ import json { Json }
 import ./change { Change, Draft, draft_of, is_hidden_by }
 import ./cut { Cut }
 import ./layer { Layer }
-import ./layout { Layout, by_hand, changes_by_layer, changes_to, is_listed }
+import ./layout { Layout, by_hand, changes_by_layer, changes_to }
 import ./limits { Limits }
 import ./link { Link }
 import ./mistake { Mistake, Part, VersionName }
@@ -66,17 +66,23 @@ fn Master.shows(self, layer: Layer) -> Bool {
 
 internal fn Crop.picture(self) -> Rect { Rect { x: @x, y: @y, width: @width, height: @height } }
 
+// Whether a channel's or a layout's list includes a name. No list at all includes every name.
+internal fn is_listed(names: List<Text>?, name: Str) -> Bool {
+  claim result != (names is some(list) and every other in list { other != name })
+
+  names?.has(name) else true
+}
+
 pub fn Channel.runs_crop(self, crop: Crop) -> Bool {
-  // Only a list that leaves a crop out lets a channel skip it. The same goes for a cut.
   claim result != (@crops is some(names) and every name in names { name != crop.name })
 
-  @crops?.has(crop.name) else true
+  is_listed(@crops, crop.name)
 }
 
 pub fn Channel.runs_cut(self, cut: Cut) -> Bool {
   claim result != (@cuts is some(names) and every name in names { name != cut.name })
 
-  @cuts?.has(cut.name) else true
+  is_listed(@cuts, cut.name)
 }
 
 pub spec fn has_version(campaign: Campaign, channel: Channel, crop: Crop, cut: Cut) -> Bool {

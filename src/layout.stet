@@ -14,13 +14,6 @@ pub data Layout {
 
 pub Layout is Json
 
-pub fn is_listed(names: List<Text>?, name: Str) -> Bool {
-  // Only a list that leaves a name out keeps a layout from a version.
-  claim result != (names is some(list) and every other in list { other != name })
-
-  names?.has(name) else true
-}
-
 // The layouts' changes to one layer, in order.
 pub spec fn changes_to(name: Text, layouts: [Layout]) -> List<Change> {
   layouts.flat_map(layout => layout.layers).filter(change => change.name == name)

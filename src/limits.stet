@@ -28,12 +28,6 @@ pub Limits is Json
 // The limits that a fraction, such as 0.025 for 2.5%, would all but turn off.
 pub type LimitName = min_text_height | margins | min_opacity
 
-pub spec fn Limits.are_in_percent(self) -> Bool {
-  Margins { top, right, bottom, left } = @margins
-  (@min_opacity == 0 or @min_opacity > 1)
-    and every share in [@min_text_height, top, right, bottom, left] { share == 0 or share >= 0.5 }
-}
-
 // Returns a limit that seems to be written as a fraction, if there's any.
 internal fn Limits.find_fraction(self) -> LimitName? {
   claim (result is none) == @are_in_percent()
@@ -47,19 +41,28 @@ internal fn Limits.find_fraction(self) -> LimitName? {
 
 fn is_sliver(share: Percent) -> Bool { 0 < share < 0.5 }
 
-// Whether a length, in thousandths of a pixel, is at least `share` percent of `whole`.
-spec fn reaches(length: Int, share: Percent, whole: Int) -> Bool {
-  length * 100 * 1000 >= share.units * whole
+// The exact rule for which limits are accepted.
+pub spec fn Limits.are_in_percent(self) -> Bool {
+  Margins { top, right, bottom, left } = @margins
+  (@min_opacity == 0 or @min_opacity > 1)
+    and every share in [@min_text_height, top, right, bottom, left] { share == 0 or share >= 0.5 }
 }
 
-// Whether each limit is either off or rules something out: letters or a gap of 5 pixels in 1,080,
-// or an opacity of 1%.
+// Whether each limit is off, or else rules out a notice that's plainly unreadable: one with an
+// opacity of 1%, or with letters or a gap of 5 pixels in a picture of 1,080. That's the purpose of
+// the rule above, so a claim of this fails if the rule and the code are loosened together. It takes
+// 5 pixels because the least share that's accepted, 0.5%, is 5.4 pixels there.
 pub spec fn Limits.are_off_or_in_force(self) -> Bool {
   Margins { top, right, bottom, left } = @margins
   (@min_opacity == 0 or @min_opacity > 1)
     and every share in [@min_text_height, top, right, bottom, left] {
       share == 0 or not reaches(5, share, 1080)
     }
+}
+
+// Whether a length, in thousandths of a pixel, is at least `share` percent of `whole`.
+spec fn reaches(length: Int, share: Percent, whole: Int) -> Bool {
+  length * 100 * 1000 >= share.units * whole
 }
 
 // Letters stretch with their layer's box, and the direction that's squeezed more decides their

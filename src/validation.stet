@@ -20,7 +20,7 @@ pub fn Campaign.validate(self) fails Mistake {
   for channel in @channels { @validate_channel(channel) }
   for crop in @crops { @validate_crop(crop) }
   for cut in @cuts { @validate_cut(cut) }
-  for layer in @master.layers { @validate_layer(layer) }
+  for layer in @master.layers { @refuse_unseen_claim(layer) }
   for layout in @layouts { @validate_layout(layout) }
   for channel in @channels { @validate_versions(channel) }
 
@@ -34,7 +34,7 @@ pub fn Campaign.validate(self) fails Mistake {
   prove every channel in @channels { is_valid_channel(self, channel) }
   prove every crop in @crops { is_valid_crop(self, crop) }
   prove every cut in @cuts { is_valid_cut(self, cut) }
-  prove every layer in @master.layers { is_valid_layer(self, layer) }
+  prove every layer in @master.layers { is_shown_or_no_claim(self, layer) }
   prove every layout in @layouts { is_valid_layout(self, layout) }
   prove every channel in @channels { has_valid_versions(self, channel) }
 }
@@ -59,6 +59,24 @@ fn first_repeat(names: [Text]) -> Text? {
   none
 }
 
+fn Campaign.refuse_unknown(self, part: Part, names: List<Text>?) {
+  claim succeeds == every name in names else [] { @has_part(part, name) }
+
+  for name in names else [] {
+    if not @has_part(part, name) { fail Mistake.unknown(part, name) }
+  }
+}
+
+fn Campaign.has_part(self, part: Part, name: Str) -> Bool {
+  match part {
+    :layer => @master.layers.any(layer => layer.name == name)
+    :crop => @crops.any(crop => crop.name == name)
+    :cut => @cuts.any(cut => cut.name == name)
+    :channel => @channels.any(channel => channel.name == name)
+    :layout => @layouts.any(layout => layout.name == name)
+  }
+}
+
 fn Campaign.validate_link(self, link: Link) {
   claim succeeds == is_valid_link(self, link)
   claim if succeeds { names_real_layers(link, @master.layers) }
@@ -68,7 +86,7 @@ fn Campaign.validate_link(self, link: Link) {
   validate_notice(notice, @channels)
 
   name = link.claim_layer else return
-  if not @master.layers.any(layer => layer.name == name) { fail Mistake.unknown(:layer, name) }
+  if not @has_part(:layer, name) { fail Mistake.unknown(:layer, name) }
 
   if name == link.notice { fail Mistake.own_notice(name) }
 }
@@ -94,13 +112,8 @@ fn validate_notice(notice: Layer, channels: [Channel]) {
 fn Campaign.validate_channel(self, channel: Channel) {
   claim succeeds == is_valid_channel(self, channel)
 
-  for name in channel.crops else [] {
-    if not @crops.any(crop => crop.name == name) { fail Mistake.unknown(:crop, name) }
-  }
-
-  for name in channel.cuts else [] {
-    if not @cuts.any(cut => cut.name == name) { fail Mistake.unknown(:cut, name) }
-  }
+  @refuse_unknown(:crop, channel.crops)
+  @refuse_unknown(:cut, channel.cuts)
 
   runs_something =
     @crops.any(crop => channel.runs_crop(crop)) and @cuts.any(cut => channel.runs_cut(cut))
@@ -132,8 +145,8 @@ fn Campaign.validate_cut(self, cut: Cut) {
 }
 
 // This isn't done for each link, so a claim's frames are searched once however many notices it has.
-fn Campaign.validate_layer(self, layer: Layer) {
-  claim succeeds == is_valid_layer(self, layer)
+fn Campaign.refuse_unseen_claim(self, layer: Layer) {
+  claim succeeds == is_shown_or_no_claim(self, layer)
 
   is_claim = @links.any(link => link.claim_layer == layer.name)
   if is_claim and not @master.shows(layer) { fail Mistake.unseen_claim(layer.name) }
@@ -142,17 +155,9 @@ fn Campaign.validate_layer(self, layer: Layer) {
 fn Campaign.validate_layout(self, layout: Layout) {
   claim succeeds == is_valid_layout(self, layout)
 
-  for name in layout.channels else [] {
-    if not @channels.any(channel => channel.name == name) { fail Mistake.unknown(:channel, name) }
-  }
-
-  for name in layout.crops else [] {
-    if not @crops.any(crop => crop.name == name) { fail Mistake.unknown(:crop, name) }
-  }
-
-  for name in layout.cuts else [] {
-    if not @cuts.any(cut => cut.name == name) { fail Mistake.unknown(:cut, name) }
-  }
+  @refuse_unknown(:channel, layout.channels)
+  @refuse_unknown(:crop, layout.crops)
+  @refuse_unknown(:cut, layout.cuts)
 
   if not @channels.any(channel => @uses_on(channel, layout)) {
     fail Mistake.unused_layout(layout.name)
@@ -222,5 +227,5 @@ fn Campaign.validate_draft(self, channel: Channel, take draft: Draft) {
   is_hidden = draft.is_hidden
   layer = draft.into_layer()
   if @is_notice(layer.name) { validate_notice(layer, [channel]) }
-  if not is_hidden { @validate_layer(layer) }
+  if not is_hidden { @refuse_unseen_claim(layer) }
 }

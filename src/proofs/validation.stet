@@ -40,7 +40,7 @@ internal proof fn claim_is_shown(
 
   spec layouts = used_layouts(campaign, channel, crop, cut)
   claim is_hidden_by(changes_to(layer.name, layouts))
-    or is_valid_layer(campaign, by_hand(layer, layouts))
+    or is_shown_or_no_claim(campaign, by_hand(layer, layouts))
 
   prove is_valid_version(campaign, channel, layouts)
 }

@@ -13,7 +13,7 @@ pub spec fn is_valid(campaign: Campaign) -> Bool {
     and (every channel in campaign.channels { is_valid_channel(campaign, channel) })
     and (every crop in campaign.crops { is_valid_crop(campaign, crop) })
     and (every cut in campaign.cuts { is_valid_cut(campaign, cut) })
-    and (every layer in campaign.master.layers { is_valid_layer(campaign, layer) })
+    and (every layer in campaign.master.layers { is_shown_or_no_claim(campaign, layer) })
     and (every layout in campaign.layouts { is_valid_layout(campaign, layout) })
     and (every channel in campaign.channels { has_valid_versions(campaign, channel) })
 }
@@ -73,7 +73,7 @@ spec fn is_valid_cut(campaign: Campaign, cut: Cut) -> Bool {
     and any channel in campaign.channels { channel.runs_cut(cut) }
 }
 
-spec fn is_valid_layer(campaign: Campaign, layer: Layer) -> Bool {
+spec fn is_shown_or_no_claim(campaign: Campaign, layer: Layer) -> Bool {
   campaign.master.shows(layer) or every link in campaign.links { link.claim_layer != layer.name }
 }
 
@@ -130,5 +130,5 @@ spec fn is_valid_draft(campaign: Campaign, channel: Channel, draft: Draft) -> Bo
   draft.first <= draft.last
     and (is_valid_notice(layer, [channel])
       or every link in campaign.links { link.notice != layer.name })
-    and (draft.is_hidden or is_valid_layer(campaign, layer))
+    and (draft.is_hidden or is_shown_or_no_claim(campaign, layer))
 }
