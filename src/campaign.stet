@@ -3,6 +3,7 @@ part validation, specs/validation, proofs/validation
 
 import json { Json }
 import ./change { Change, Draft, draft_of, is_hidden_by }
+import ./choice { Choice, has_version, is_for, layouts_for, used_layouts }
 import ./cut { Cut }
 import ./layer { Layer }
 import ./layout { Layout, by_hand, changes_by_layer, changes_to }
@@ -83,38 +84,4 @@ pub fn Channel.runs_cut(self, cut: Cut) -> Bool {
   claim result != (@cuts is some(names) and every name in names { name != cut.name })
 
   is_listed(@cuts, cut.name)
-}
-
-pub spec fn has_version(campaign: Campaign, channel: Channel, crop: Crop, cut: Cut) -> Bool {
-  campaign.channels.has(channel)
-    and campaign.crops.has(crop)
-    and campaign.cuts.has(cut)
-    and channel.runs_crop(crop)
-    and channel.runs_cut(cut)
-}
-
-pub spec fn is_for(layout: Layout, channel: Channel, crop: Crop, cut: Cut) -> Bool {
-  is_listed(layout.channels, channel.name)
-    and is_listed(layout.crops, crop.name)
-    and is_listed(layout.cuts, cut.name)
-}
-
-// The layouts that a version uses, in the order in which they're applied.
-pub spec fn used_layouts(
-  campaign: Campaign,
-  channel: Channel,
-  crop: Crop,
-  cut: Cut,
-) -> List<Layout> {
-  campaign.layouts.filter(layout => is_for(layout, channel, crop, cut))
-}
-
-internal fn Campaign.layouts_for(self, channel: Channel, crop: Crop, cut: Cut) -> List<Layout> {
-  claim result == used_layouts(self, channel, crop, cut)
-
-  @layouts.filter(
-    layout => is_listed(layout.channels, channel.name)
-      and is_listed(layout.crops, crop.name)
-      and is_listed(layout.cuts, cut.name)
-  )
 }

@@ -1,3 +1,4 @@
+import ./campaign { Crop }
 import ./helpers { depth_of, layer_in }
 import ./layer { Lettering }
 import ./mistake { Mistake }

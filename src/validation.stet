@@ -202,7 +202,7 @@ fn Campaign.validate_versions(self, channel: Channel) {
     if not channel.runs_crop(crop) { continue }
     for cut in @cuts {
       if not channel.runs_cut(cut) { continue }
-      @validate_version(channel, @layouts_for(channel, crop, cut)) catch mistake {
+      @validate_version(channel, layouts_for(self, Choice { channel, crop, cut })) catch mistake {
         version = VersionName { channel: channel.name, crop: crop.name, cut: cut.name }
         fail Mistake.in_version(version, mistake)
       }

@@ -1,27 +1,24 @@
 // The lemmas behind check_campaign's claims.
 part of smallprint
 
-// Reports still line up with their versions after lists of them are joined.
-proof fn lists_line_up<T: Exact>(
-  campaign: Campaign,
-  items: [T],
-  reports: fn(T) -> List<VersionReport>,
-  choices: fn(T) -> List<Choice>,
-) {
-  require every item in items { describe_each(reports(item), campaign, choices(item)) }
-  claim describe_each(items.flat_map(reports), campaign, items.flat_map(choices))
+proof fn versions_give_verdict(campaign: Campaign, versions: [VersionReport]) {
+  require describe_each(versions, campaign, all_choices(campaign))
+  claim versions.all(version => version.passes) == every choice: Choice {
+    if has_version(campaign, choice) {
+      keeps_its_notices(version_for(campaign, choice), campaign.links)
+    }
+  }
 
-  if items.last() is some(last) {
-    rest = items[..items.size - 1]
-    lists_line_up(campaign, rest, reports, choices)
+  prove every choice: Choice {
+    if has_version(campaign, choice) { all_choices(campaign).has(choice) }
+  } by {
+    no_version_is_missed(campaign, choice)
   }
 }
 
 proof fn versions_suit_scripts(campaign: Campaign, versions: [VersionReport], choices: [Choice]) {
   require is_valid(campaign), describe_each(versions, campaign, choices)
-  require every choice in choices {
-    has_version(campaign, choice.channel, choice.crop, choice.cut)
-  }
+  require every choice in choices { has_version(campaign, choice) }
 
   claim every at, version in versions {
     every report in version.notices { suits_its_script(report, campaign, choices[at]) }
@@ -33,15 +30,11 @@ proof fn versions_suit_scripts(campaign: Campaign, versions: [VersionReport], ch
 // A notice is only reported if a link names it, so a valid campaign has the pace that it needs.
 proof fn notices_suit_scripts(campaign: Campaign, version: VersionReport, choice: Choice) {
   require is_valid(campaign), version.describes(campaign, choice)
-  require has_version(campaign, choice.channel, choice.crop, choice.cut)
+  require has_version(campaign, choice)
   claim every report in version.notices { suits_its_script(report, campaign, choice) }
 
-  spec layers = layers_for(campaign, choice.channel, choice.crop, choice.cut)
-  reports_are_linked(
-    version.notices,
-    version_for(campaign, choice.channel, choice.crop, choice.cut),
-    campaign.links,
-  )
+  spec layers = layers_for(campaign, choice)
+  reports_are_linked(version.notices, version_for(campaign, choice), campaign.links)
 
   prove every at, layer in layers {
     if (any link in campaign.links { link.notice == layer.name })
@@ -50,13 +43,7 @@ proof fn notices_suit_scripts(campaign: Campaign, version: VersionReport, choice
       choice.channel.reading_time.characters_per_minute is not none
     }
   } by {
-    notice_has_its_pace(
-      campaign,
-      choice.channel,
-      choice.crop,
-      choice.cut,
-      campaign.master.layers[at],
-    )
+    notice_has_its_pace(campaign, choice, campaign.master.layers[at])
   }
 }
 
@@ -69,19 +56,13 @@ proof fn versions_are_read_during_claims(
   claim every at, version in versions {
     if version.during_claim { version.keeps_to_claims(campaign, choices[at]) }
   } by {
-    reports_keep_to_claims(
-      version.notices,
-      version_for(campaign, choices[at].channel, choices[at].crop, choices[at].cut),
-      campaign.links,
-    )
+    reports_keep_to_claims(version.notices, version_for(campaign, choices[at]), campaign.links)
   }
 }
 
 proof fn versions_lose_no_claim(campaign: Campaign, choices: [Choice]) {
   require is_valid(campaign)
-  require every choice in choices {
-    has_version(campaign, choice.channel, choice.crop, choice.cut)
-  }
+  require every choice in choices { has_version(campaign, choice) }
 
   claim every choice in choices { loses_no_claim(campaign, choice) } by {
     version_loses_no_claim(campaign, choice)
@@ -89,16 +70,16 @@ proof fn versions_lose_no_claim(campaign: Campaign, choices: [Choice]) {
 }
 
 proof fn version_loses_no_claim(campaign: Campaign, choice: Choice) {
-  require is_valid(campaign), has_version(campaign, choice.channel, choice.crop, choice.cut)
+  require is_valid(campaign), has_version(campaign, choice)
   claim loses_no_claim(campaign, choice)
 
-  spec layouts = used_layouts(campaign, choice.channel, choice.crop, choice.cut)
+  spec layouts = used_layouts(campaign, choice)
   prove every layer in campaign.master.layers {
     if any link in campaign.links { link.claim_layer == layer.name } {
       is_ever_drawn(by_hand(layer, layouts), campaign.master)
         or is_hidden_by(changes_to(layer.name, layouts))
     }
   } by {
-    claim_is_shown(campaign, choice.channel, choice.crop, choice.cut, layer)
+    claim_is_shown(campaign, choice, layer)
   }
 }

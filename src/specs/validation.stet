@@ -91,7 +91,9 @@ spec fn is_used(campaign: Campaign, layout: Layout) -> Bool {
   any channel in campaign.channels {
     any crop in campaign.crops {
       any cut in campaign.cuts {
-        channel.runs_crop(crop) and channel.runs_cut(cut) and is_for(layout, channel, crop, cut)
+        channel.runs_crop(crop)
+          and channel.runs_cut(cut)
+          and is_for(layout, Choice { channel, crop, cut })
       }
     }
   }
@@ -110,7 +112,7 @@ spec fn has_valid_versions(campaign: Campaign, channel: Channel) -> Bool {
   every crop in campaign.crops {
     every cut in campaign.cuts {
       if channel.runs_crop(crop) and channel.runs_cut(cut) {
-        is_valid_version(campaign, channel, used_layouts(campaign, channel, crop, cut))
+        is_valid_version(campaign, channel, used_layouts(campaign, Choice { channel, crop, cut }))
       }
     }
   }
