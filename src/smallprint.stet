@@ -1,5 +1,5 @@
 // Checks every version of a campaign.
-part proofs/smallprint
+part specs/smallprint, proofs/smallprint
 
 import json { Json }
 import ./campaign {
@@ -34,92 +34,6 @@ pub data VersionReport {
 }
 
 pub Report is Json
-
-// The layers of a master that was written by hand for this one version.
-spec fn layers_for(campaign: Campaign, choice: Choice) -> List<Layer> {
-  opaque
-
-  claim result.size == campaign.master.layers.size
-  claim if used_layouts(campaign, choice).is_empty() { result == campaign.master.layers }
-
-  claim every at, layer in result {
-    layer == by_hand(campaign.master.layers[at], used_layouts(campaign, choice))
-  }
-
-  campaign.master.layers.map(layer => by_hand(layer, used_layouts(campaign, choice)))
-}
-
-// The version that the designer asked for. The claims use this and not `make_version`, or they'd
-// follow a slip in it.
-spec fn version_for(campaign: Campaign, choice: Choice) -> Version {
-  Version {
-    layers: layers_for(campaign, choice),
-    frame_rate: campaign.master.frame_rate,
-    picture: Rect {
-      x: choice.crop.x,
-      y: choice.crop.y,
-      width: choice.crop.width,
-      height: choice.crop.height,
-    },
-    timeline: choice.cut.played(),
-    limits: choice.channel.limits,
-    reading_time: choice.channel.reading_time,
-  }
-}
-
-// Whether the report has this version's names, its layouts, its verdict and its notices.
-spec fn VersionReport.describes(self, campaign: Campaign, choice: Choice) -> Bool {
-  version = version_for(campaign, choice)
-  @channel == choice.channel.name
-    and @crop == choice.crop.name
-    and @cut == choice.cut.name
-    and @layouts == used_layouts(campaign, choice).map(layout => layout.name)
-    and @during_claim == choice.channel.reading_time.during_claim
-    and @passes == keeps_its_notices(version, campaign.links)
-    and are_its_reports(@notices, version, campaign.links)
-}
-
-spec fn describe_each(reports: [VersionReport], campaign: Campaign, choices: [Choice]) -> Bool {
-  reports.size == choices.size
-    and every at, report in reports { report.describes(campaign, choices[at]) }
-}
-
-// Whether the time that the report asks for suits the script that its notice is written in.
-spec fn suits_its_script(report: NoticeReport, campaign: Campaign, choice: Choice) -> Bool {
-  rate = campaign.master.frame_rate
-  every layer in layers_for(campaign, choice) {
-    if layer.name == report.notice and layer.text is some(text) {
-      allows_for_script(choice.channel.reading_time, text.content, rate, report.required_frames)
-    }
-  }
-}
-
-spec fn VersionReport.keeps_to_claims(self, campaign: Campaign, choice: Choice) -> Bool {
-  version = version_for(campaign, choice)
-  every report in @notices {
-    is_read_during_claims(report, version) and is_read_with_claims_uncovered(report, version)
-  }
-}
-
-// Whether the layer ever draws a dot that someone watching the whole master would be shown.
-spec fn is_ever_drawn(layer: Layer, master: Master) -> Bool {
-  any frame in 0..master.frames {
-    layer.pose_at(frame) is some(pose) and any dot: Dot {
-      pose.box.has(dot) and 0 <= dot.x < master.width.units and 0 <= dot.y < master.height.units
-    }
-  }
-}
-
-// Whether the version's layouts leave each linked claim somewhere in the master, or else hide it.
-spec fn loses_no_claim(campaign: Campaign, choice: Choice) -> Bool {
-  layouts = used_layouts(campaign, choice)
-  every layer in campaign.master.layers {
-    if any link in campaign.links { link.claim_layer == layer.name } {
-      is_ever_drawn(by_hand(layer, layouts), campaign.master)
-        or is_hidden_by(changes_to(layer.name, layouts))
-    }
-  }
-}
 
 // Fails with a Mistake if the campaign's parts don't fit together.
 pub fn check_campaign(campaign: Campaign) -> Report {
@@ -183,21 +97,6 @@ pub fn check_campaign(campaign: Campaign) -> Report {
   Report { passes: versions.all(version => version.passes), versions }
 }
 
-fn make_version(campaign: Campaign, layers: [Layer], choice: Choice) -> Version {
-  claim if layers == layers_for(campaign, choice) {
-    identical(result, version_for(campaign, choice))
-  }
-
-  Version {
-    layers,
-    frame_rate: campaign.master.frame_rate,
-    picture: choice.crop.picture(),
-    timeline: choice.cut.timeline(),
-    limits: choice.channel.limits,
-    reading_time: choice.channel.reading_time,
-  }
-}
-
 fn check_version(campaign: Campaign, choice: Choice) -> VersionReport {
   claim result.describes(campaign, choice)
   claim result.passes == keeps_its_notices(version_for(campaign, choice), campaign.links)
@@ -225,40 +124,17 @@ fn check_version(campaign: Campaign, choice: Choice) -> VersionReport {
   }
 }
 
-// A version's report is what it would get from a master that was written that way by hand.
-pub proof fn same_as_by_hand(campaign: Campaign, written: Campaign, choice: Choice) {
-  require written.layouts.is_empty(), written.links == campaign.links
-  require written.master.frame_rate == campaign.master.frame_rate
-  require written.master.layers == layers_for(campaign, choice)
-  claim if check_version(campaign, choice) returns report {
-    if check_version(written, choice) returns expected {
-      report.passes == expected.passes and report.notices == expected.notices
-    }
-  }
-}
-
-// A layout never affects a version that doesn't use it, wherever it is in the list.
-pub proof fn other_layouts_change_nothing(
-  campaign: Campaign,
-  fewer: Campaign,
-  at: Size,
-  choice: Choice,
-) {
-  require at < campaign.layouts.size, not is_for(campaign.layouts[at], choice)
-  require fewer.layouts == campaign.layouts.without(at)
-  require fewer.master == campaign.master, fewer.links == campaign.links
-  claim if check_version(campaign, choice) returns report {
-    if check_version(fewer, choice) returns expected { report == expected }
+fn make_version(campaign: Campaign, layers: [Layer], choice: Choice) -> Version {
+  claim if layers == layers_for(campaign, choice) {
+    identical(result, version_for(campaign, choice))
   }
 
-  prove used_layouts(campaign, choice) == used_layouts(fewer, choice)
-}
-
-// What the other channels ask for never affects a version.
-pub proof fn other_channels_change_nothing(campaign: Campaign, other: Campaign, choice: Choice) {
-  require other.master == campaign.master, other.links == campaign.links
-  require other.layouts == campaign.layouts
-  claim if check_version(campaign, choice) returns report {
-    if check_version(other, choice) returns expected { report == expected }
+  Version {
+    layers,
+    frame_rate: campaign.master.frame_rate,
+    picture: choice.crop.picture(),
+    timeline: choice.cut.timeline(),
+    limits: choice.channel.limits,
+    reading_time: choice.channel.reading_time,
   }
 }

@@ -1,5 +1,12 @@
-// The lemmas behind check_links's claims.
+// A rule that compares two versions, and then the lemmas behind check_links's claims.
 part of link
+
+// Covering a claim never frees a version from its notice, whatever layers are added and wherever.
+pub proof fn more_layers_free_no_notice(version: Version, covered: Version, link: Link) {
+  require covered.picture == version.picture, covered.timeline == version.timeline
+  require every layer in version.layers { covered.layers.has(layer) }
+  claim if applies(link, version) { applies(link, covered) }
+}
 
 spec fn is_called_for(version: Version, links: [Link], entry: Entry) -> Bool {
   entry.notice < version.layers.size and any link in links {

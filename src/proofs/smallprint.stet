@@ -1,5 +1,44 @@
-// The lemmas behind check_campaign's claims.
+// The rules that compare two checks of a version, and then the lemmas behind check_campaign's
+// claims.
 part of smallprint
+
+// A version's report is what it would get from a master that was written that way by hand.
+pub proof fn same_as_by_hand(campaign: Campaign, written: Campaign, choice: Choice) {
+  require written.layouts.is_empty(), written.links == campaign.links
+  require written.master.frame_rate == campaign.master.frame_rate
+  require written.master.layers == layers_for(campaign, choice)
+  claim if check_version(campaign, choice) returns report {
+    if check_version(written, choice) returns expected {
+      report.passes == expected.passes and report.notices == expected.notices
+    }
+  }
+}
+
+// A layout never affects a version that doesn't use it, wherever it is in the list.
+pub proof fn other_layouts_change_nothing(
+  campaign: Campaign,
+  fewer: Campaign,
+  at: Size,
+  choice: Choice,
+) {
+  require at < campaign.layouts.size, not is_for(campaign.layouts[at], choice)
+  require fewer.layouts == campaign.layouts.without(at)
+  require fewer.master == campaign.master, fewer.links == campaign.links
+  claim if check_version(campaign, choice) returns report {
+    if check_version(fewer, choice) returns expected { report == expected }
+  }
+
+  prove used_layouts(campaign, choice) == used_layouts(fewer, choice)
+}
+
+// What the other channels ask for never affects a version.
+pub proof fn other_channels_change_nothing(campaign: Campaign, other: Campaign, choice: Choice) {
+  require other.master == campaign.master, other.links == campaign.links
+  require other.layouts == campaign.layouts
+  claim if check_version(campaign, choice) returns report {
+    if check_version(other, choice) returns expected { report == expected }
+  }
+}
 
 proof fn versions_give_verdict(campaign: Campaign, versions: [VersionReport]) {
   require describe_each(versions, campaign, all_choices(campaign))
