@@ -1,6 +1,6 @@
 // Gathers a notice's faults into ranges of frames.
 import ./cut { are_master_spans, master_spans }
-import ./entry { Entry, entry_faults, find_claim_layers, has_entry_fault, is_judged, judged_frames }
+import ./entry { Entry, entry_faults, has_entry_fault, is_judged }
 import ./span { Span }
 import ./units { Frame }
 import ./version { Fault, Version }
@@ -44,7 +44,7 @@ pub spec fn are_in_order(failures: [Failure]) -> Bool {
 }
 
 pub fn find_failures(version: Version, entry: Entry) -> List<Failure> {
-  require entry.notice < version.layers.size
+  require entry.fits(version)
   claim are_all_failures(version, entry, result)
   claim are_in_order(result)
 
@@ -94,7 +94,7 @@ spec fn are_all_apart(spans_by_fault: FaultSpans, end: Int) -> Bool {
 }
 
 fn gather_faults(version: Version, entry: Entry) -> FaultSpans {
-  require entry.notice < version.layers.size
+  require entry.fits(version)
   claim are_all_apart(result, version.timeline.size)
   claim every fault: Fault {
     every at in 0..version.timeline.size {
@@ -102,8 +102,6 @@ fn gather_faults(version: Version, entry: Entry) -> FaultSpans {
     }
   }
 
-  judged = judged_frames(version, entry)
-  claim_layers = find_claim_layers(version, entry)
   var spans_by_fault = Map<Fault, List<Span>>()
   for position in 0..version.timeline.size {
     // The ranges hold just the faults of the frames so far.
@@ -114,8 +112,8 @@ fn gather_faults(version: Version, entry: Entry) -> FaultSpans {
       }
     }
 
-    if not judged[position] { continue }
-    faults = entry_faults(version, entry, claim_layers, position)
+    if not entry.judges(version, position) { continue }
+    faults = entry_faults(version, entry, position)
     record_faults(edit spans_by_fault, faults, position)
   }
 
@@ -153,7 +151,7 @@ fn add_frame(edit spans: List<Span>, position: Frame) {
 }
 
 fn failures_with(version: Version, entry: Entry, fault: Fault, spans: [Span]) -> List<Failure> {
-  proved require entry.notice < version.layers.size and are_apart(spans, version.timeline.size)
+  proved require entry.fits(version) and are_apart(spans, version.timeline.size)
   proved require every at in 0..version.timeline.size {
     include(spans, at) == counts_against(version, entry, at, fault)
   }

@@ -51,18 +51,13 @@ pub fn check_links(version: Version, links: [Link]) -> List<NoticeReport> {
   reports
 }
 
+// Whether the version keeps the link's claim, or it has none.
 fn Link.applies_to(self, version: Version) -> Bool {
   claim result == applies(self, version)
 
-  name = @claim_layer else return true
-  for index, layer in version.layers {
-    if layer.name != name { continue }
-    for position in 0..version.timeline.size {
-      if version.shows(index, position) { return true }
-    }
-  }
-
-  false
+  if @claim_layer is none { return true }
+  claim_layer = @find_claim(version) else return false
+  any position in 0..version.timeline.size { version.shows(claim_layer, position) }
 }
 
 // Checks one notice for the links that require it: all at once, or else during each one's claim.
@@ -75,15 +70,18 @@ fn check_entries(version: Version, notice: Size, reasons: [Link]) -> List<Notice
   claim describe_each(result, version, reasons, entries_for(version, notice, reasons))
 
   if not version.reading_time.during_claim {
-    return [check_notice(version, Entry { notice }, claim_names(reasons))]
+    return [
+      NoticeReport { ..check_notice(version, Entry { notice }), claims: claim_names(reasons) },
+    ]
   }
 
   prove every link in first_of_each(reasons) { reasons.has(link) }
-  reports = without_repeats(reasons).map(link => check_during(version, notice, link.claim_layer))
+  reports = without_repeats(reasons)
+    .map(link => check_notice(version, Entry { notice, during: link.find_claim(version) }))
   prove every at, report in reports {
     names_its_claims(report, version, reasons, Entry {
       notice,
-      during: first_of_each(reasons)[at].claim_layer,
+      during: claim_of(first_of_each(reasons)[at], version),
     })
   } by {
     names_one_claim(report, version, reasons, notice, first_of_each(reasons)[at])
@@ -92,13 +90,12 @@ fn check_entries(version: Version, notice: Size, reasons: [Link]) -> List<Notice
   reports
 }
 
-fn check_during(version: Version, notice: Size, during: Text?) -> NoticeReport {
-  require notice < version.layers.size
-  claim result.describes(version, Entry { notice, during })
-  claim result.notice == version.layers[notice].name
-  claim if during is some(name) { result.claims == [name] } else { result.claims.is_empty() }
+// Returns the index of the link's claim. No two layers of a valid campaign share a name.
+fn Link.find_claim(self, version: Version) -> Size? {
+  claim result == claim_of(self, version)
 
-  check_notice(version, Entry { notice, during }, if during is some(name) { [name] } else { [] })
+  name = try @claim_layer
+  version.layers.find_where(layer => layer.name == name)
 }
 
 fn without_repeats(links: [Link]) -> List<Link> {

@@ -1,8 +1,6 @@
 // Steps through a version's frames, and says whether one notice can be read for long enough.
 import json { Json }
-import ./entry {
-  Entry, entry_faults, find_claim_layers, is_entry_readable, is_judged, judged_frames,
-}
+import ./entry { Entry, entry_faults, is_entry_readable, is_judged }
 import ./failure { Failure, are_all_failures, are_in_order, find_failures }
 import ./reading { TextSize, is_long_enough }
 import ./span { Span, is_run, longest_run }
@@ -90,10 +88,16 @@ internal spec fn NoticeReport.describes(self, version: Version, entry: Entry) ->
     }
 }
 
-// The notice has to be a layer that has text.
-pub fn check_notice(version: Version, entry: Entry, take claims: List<Text>) -> NoticeReport {
-  require entry.notice < version.layers.size
-  claim result.describes(version, entry) and result.claims == old claims
+// The notice has to be a layer that has text. The report names the entry's claim, if it has one.
+pub fn check_notice(version: Version, entry: Entry) -> NoticeReport {
+  require entry.fits(version)
+  claim result.describes(version, entry)
+  claim if entry.during is some(claim_layer) {
+    result.claims == [version.layers[claim_layer].name]
+  } else {
+    result.claims.is_empty()
+  }
+
   claim result.passes() == can_be_read(version, entry)
   claim if result.passes() {
     any frame in version.timeline {
@@ -102,11 +106,9 @@ pub fn check_notice(version: Version, entry: Entry, take claims: List<Text>) -> 
   }
 
   required = required_frames(version, entry.notice)
-  judged = judged_frames(version, entry)
-  claim_layers = find_claim_layers(version, entry)
   readable = List.filled_by(
     version.timeline.size,
-    at => judged[at] and entry_faults(version, entry, claim_layers, at).is_empty(),
+    at => entry.judges(version, at) and entry_faults(version, entry, at).is_empty(),
   )
   prove every span: Span {
     is_run(readable, span) == is_readable_throughout(version, entry, span)
@@ -129,7 +131,7 @@ pub fn check_notice(version: Version, entry: Entry, take claims: List<Text>) -> 
 
   NoticeReport {
     notice: version.layers[entry.notice].name,
-    claims,
+    claims: if entry.during is some(claim_layer) { [version.layers[claim_layer].name] } else { [] },
     required_frames: required,
     longest_readable: longest,
     extra_frames,
@@ -149,7 +151,7 @@ fn required_frames(version: Version, notice: Size) -> Int {
 
 // A notice that can be read is in the picture on some frame that's judged.
 internal proof fn read_notice_is_seen(version: Version, entry: Entry) {
-  claim if entry.notice < version.layers.size and can_be_read(version, entry) {
+  claim if entry.fits(version) and can_be_read(version, entry) {
     any position, frame in version.timeline {
       is_judged(version, entry, position)
         and version.layers[entry.notice].shows_in(version.picture, frame)
@@ -157,7 +159,7 @@ internal proof fn read_notice_is_seen(version: Version, entry: Entry) {
   }
 
   prove every span: Span {
-    if entry.notice < version.layers.size and is_readable_throughout(version, entry, span) {
+    if entry.fits(version) and is_readable_throughout(version, entry, span) {
       is_judged(version, entry, span.first)
         and is_readable(version, entry.notice, span.first)
         and version.layers[entry.notice].shows_in(version.picture, version.timeline[span.first])

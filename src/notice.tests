@@ -10,7 +10,7 @@ const under_logo: Fault = :covered(Obstruction { layer: "logo" })
 
 // The notice is the first layer. The sample terms take 4 frames to read.
 fn report_on(layers: [Layer], timeline: Timeline = ten_frames) -> NoticeReport {
-  check_notice(version_of(layers, timeline), Entry { notice: 0 }, [])
+  check_notice(version_of(layers, timeline), Entry { notice: 0 })
 }
 
 fn NoticeReport.ranges(self) -> List<(Fault, Int, Int)> {
@@ -60,7 +60,8 @@ test "reading carries on over a splice, and a failure names the master's frames"
 }
 
 fn during_offer(layers: [Layer], timeline: Timeline = ten_frames) -> NoticeReport {
-  check_notice(version_of(layers, timeline), Entry { notice: 0, during: "offer" }, ["offer"])
+  during = layers.find_where(layer => layer.name == "offer") else panic("there's an offer")
+  check_notice(version_of(layers, timeline), Entry { notice: 0, during })
 }
 
 test "frames without the claim aren't timed, and are in no failing range" {

@@ -13,8 +13,8 @@ import ./choice {
 import ./layer { Layer }
 import ./layout { by_hand, changes_to, lay_out }
 import ./link {
-  are_its_reports, check_links, is_read_during_claims, is_read_with_claims_uncovered,
-  keeps_its_notices, reports_are_linked, reports_keep_to_claims,
+  are_its_reports, check_links, is_read_with_claims_in_view, keeps_its_notices, reports_are_linked,
+  reports_keep_to_claims,
 }
 import ./notice { NoticeReport }
 import ./reading { allows_for_script, has_unspaced_script }

@@ -5,11 +5,12 @@ part of link
 pub proof fn more_layers_free_no_notice(version: Version, covered: Version, link: Link) {
   require covered.picture == version.picture, covered.timeline == version.timeline
   require every layer in version.layers { covered.layers.has(layer) }
+  require covered.layers.all_distinct(layer => layer.name)
   claim if applies(link, version) { applies(link, covered) }
 }
 
 spec fn is_called_for(version: Version, links: [Link], entry: Entry) -> Bool {
-  entry.notice < version.layers.size and any link in links {
+  entry.fits(version) and any link in links {
     link.notice == version.layers[entry.notice].name
       and applies(link, version)
       and judged_during(link, version) == entry.during
@@ -55,7 +56,7 @@ internal proof fn reports_are_linked(reports: [NoticeReport], version: Version, 
   require are_its_reports(reports, version, links)
   claim every at, report in reports {
     any entry: Entry {
-      entry.notice < version.layers.size
+      entry.fits(version)
         and report.describes(version, entry)
         and any link in links { link.notice == version.layers[entry.notice].name }
     }
@@ -103,7 +104,7 @@ proof fn kept_notices_are_seen(version: Version, links: [Link]) {
   }
 
   prove every entry: Entry {
-    if entry.notice < version.layers.size and can_be_read(version, entry) {
+    if entry.fits(version) and can_be_read(version, entry) {
       any position, frame in version.timeline {
         is_judged(version, entry, position)
           and version.layers[entry.notice].shows_in(version.picture, frame)
@@ -124,15 +125,13 @@ proof fn kept_notices_are_seen(version: Version, links: [Link]) {
       }
     }
   } by {
-    read_notice_meets_claim(version, Entry { notice, during: link.claim_layer })
+    read_notice_meets_claim(version, Entry { notice, during: claim_of(link, version) })
   }
 }
 
 proof fn read_notice_meets_claim(version: Version, entry: Entry) {
-  claim if entry.notice < version.layers.size
-      and can_be_read(version, entry)
-      and entry.during is some(name) {
-    are_seen_together(version, version.layers[entry.notice], name)
+  claim if entry.fits(version) and can_be_read(version, entry) and entry.during is some(at) {
+    are_seen_together(version, version.layers[entry.notice], version.layers[at].name)
   }
 
   read_notice_is_seen(version, entry)
@@ -153,7 +152,7 @@ proof fn names_one_claim(
     report.claims.is_empty()
   }
 
-  claim names_its_claims(report, version, links, Entry { notice, during: link.claim_layer })
+  claim names_its_claims(report, version, links, Entry { notice, during: claim_of(link, version) })
 }
 
 // Reports that are right for a notice's own links are right for all of the campaign's.
@@ -180,9 +179,7 @@ proof fn other_links_add_nothing(
 internal proof fn reports_keep_to_claims(reports: [NoticeReport], version: Version, links: [Link]) {
   require are_its_reports(reports, version, links)
   claim every at, report in reports {
-    if version.reading_time.during_claim {
-      is_read_during_claims(report, version) and is_read_with_claims_uncovered(report, version)
-    }
+    if version.reading_time.during_claim { is_read_with_claims_in_view(report, version) }
   } by {
     report_keeps_to_claim(
       report,
@@ -199,25 +196,29 @@ proof fn report_keeps_to_claim(
   links: [Link],
   entry: Entry,
 ) {
-  require version.reading_time.during_claim, entry.notice < version.layers.size
+  require version.reading_time.during_claim, entry.fits(version)
   require report.describes(version, entry), names_its_claims(report, version, links, entry)
-  claim is_read_during_claims(report, version)
-  claim is_read_with_claims_uncovered(report, version)
+  claim is_read_with_claims_in_view(report, version)
 
-  prove every name in report.claims { report.claims.has(name) and entry.during == name }
-  prove every name: Text {
-    every position, frame in version.timeline {
-      if entry.during == name and is_entry_readable(version, entry, position) {
-        is_uncovered(version, name, frame)
-      }
+  prove every name in report.claims {
+    report.claims.has(name) and entry.during is some(at) and version.layers[at].name == name
+  }
+
+  prove every position, frame in version.timeline {
+    if entry.during is some(at)
+        and is_judged(version, entry, position)
+        and is_entry_readable(version, entry, position) {
+      is_in_view(version, version.layers[at].name, frame)
     }
   } by {
-    read_claim_is_uncovered(version, entry, name, position)
+    read_claim_is_in_view(version, entry, position)
   }
 }
 
-proof fn read_claim_is_uncovered(version: Version, entry: Entry, name: Text, position: Size) {
-  require entry.notice < version.layers.size, position < version.timeline.size
-  require entry.during == name, is_entry_readable(version, entry, position)
-  claim is_uncovered(version, name, version.timeline[position])
+proof fn read_claim_is_in_view(version: Version, entry: Entry, position: Size) {
+  require entry.fits(version), position < version.timeline.size
+  require is_judged(version, entry, position), is_entry_readable(version, entry, position)
+  claim if entry.during is some(at) {
+    is_in_view(version, version.layers[at].name, version.timeline[position])
+  }
 }

@@ -1,12 +1,29 @@
 // Which entries a version has to have, in the words that check_links's claims use.
 part of link
 
+// The index of the layer that the link names as its claim.
+spec fn claim_of(link: Link, version: Version) -> Size? {
+  claim if result is some(at) {
+    at < version.layers.size and link.claim_layer == version.layers[at].name
+  }
+
+  name = try link.claim_layer
+  version.layers.find_where(layer => layer.name == name)
+}
+
 // Whether the version keeps the link's claim, on any frame.
 spec fn applies(link: Link, version: Version) -> Bool {
-  name = link.claim_layer else return true
-  any layer in version.layers {
-    layer.name == name and any frame in version.timeline { layer.shows_in(version.picture, frame) }
+  // With the distinct names of a valid campaign, no layer that the link names is overlooked.
+  claim if link.claim_layer is some(name) and version.layers.all_distinct(layer => layer.name) {
+    result == any layer in version.layers {
+      layer.name == name
+        and any frame in version.timeline { layer.shows_in(version.picture, frame) }
+    }
   }
+
+  if link.claim_layer is none { return true }
+  at = claim_of(link, version) else return false
+  any frame in version.timeline { version.layers[at].shows_in(version.picture, frame) }
 }
 
 spec fn is_required(version: Version, links: [Link], notice: Int) -> Bool {
@@ -15,8 +32,8 @@ spec fn is_required(version: Version, links: [Link], notice: Int) -> Bool {
 }
 
 // The claim on whose frames the link's notice is judged, or none for the whole cut.
-spec fn judged_during(link: Link, version: Version) -> Text? {
-  if version.reading_time.during_claim { link.claim_layer } else { none }
+spec fn judged_during(link: Link, version: Version) -> Size? {
+  if version.reading_time.during_claim { claim_of(link, version) } else { none }
 }
 
 // Whether the notice can be read for each link that requires it.
@@ -56,7 +73,7 @@ spec fn reasons_for(version: Version, links: [Link], notice: Text) -> List<Link>
 // A required notice has one entry, or with `during_claim` one for each link that isn't a repeat.
 spec fn entries_for(version: Version, notice: Size, reasons: [Link]) -> List<Entry> {
   if not version.reading_time.during_claim { return [Entry { notice }] }
-  first_of_each(reasons).map(link => Entry { notice, during: link.claim_layer })
+  first_of_each(reasons).map(link => Entry { notice, during: claim_of(link, version) })
 }
 
 // A layer's entries, which are none unless it's a required notice.
@@ -98,7 +115,7 @@ spec fn describe_each(
 ) -> Bool {
   opaque
   reports.size == entries.size and every at, report in reports {
-    entries[at].notice < version.layers.size
+    entries[at].fits(version)
       and report.describes(version, entries[at])
       and names_its_claims(report, version, links, entries[at])
   }
@@ -107,18 +124,6 @@ spec fn describe_each(
 // Whether there's one report for each required entry, in order, and all that it says is right.
 pub spec fn are_its_reports(reports: [NoticeReport], version: Version, links: [Link]) -> Bool {
   describe_each(reports, version, links, required_entries(version, links, version.layers.size))
-}
-
-// Whether the report's claims are in the crop on every frame that it counts as reading.
-pub spec fn is_read_during_claims(report: NoticeReport, version: Version) -> Bool {
-  counted = report.longest_readable else return true
-  counted.last < version.timeline.size and every name in report.claims {
-    every position in counted.first..=counted.last {
-      any layer in version.layers {
-        layer.name == name and layer.shows_in(version.picture, version.timeline[position])
-      }
-    }
-  }
 }
 
 // Whether the layer draws a dot in the picture that `front` doesn't paint over at full opacity.
@@ -130,22 +135,24 @@ spec fn is_seen_past(layer: Layer, front: Layer, picture: Rect, frame: Frame) ->
   }
 }
 
-// Whether no single layer hides all of a claim that's in the picture on this frame.
-spec fn is_uncovered(version: Version, name: Text, frame: Frame) -> Bool {
+// Whether the claim is in the picture on this frame, and no single layer covers all of it.
+spec fn is_in_view(version: Version, name: Text, frame: Frame) -> Bool {
   opaque
-  every at, layer in version.layers {
-    if layer.name == name and layer.shows_in(version.picture, frame) {
-      every front in version.layers[at + 1..] { is_seen_past(layer, front, version.picture, frame) }
-    }
+  any at, layer in version.layers {
+    layer.name == name
+      and layer.shows_in(version.picture, frame)
+      and every front in version.layers[at + 1..] {
+        is_seen_past(layer, front, version.picture, frame)
+      }
   }
 }
 
-// Whether the report's claims are uncovered on every frame that it counts as reading.
-pub spec fn is_read_with_claims_uncovered(report: NoticeReport, version: Version) -> Bool {
+// Whether the report's claims are in view on every frame that it counts as reading.
+pub spec fn is_read_with_claims_in_view(report: NoticeReport, version: Version) -> Bool {
   counted = report.longest_readable else return true
   counted.last < version.timeline.size and every name in report.claims {
     every position in counted.first..=counted.last {
-      is_uncovered(version, name, version.timeline[position])
+      is_in_view(version, name, version.timeline[position])
     }
   }
 }

@@ -62,9 +62,7 @@ spec fn suits_its_script(report: NoticeReport, campaign: Campaign, choice: Choic
 
 spec fn VersionReport.keeps_to_claims(self, campaign: Campaign, choice: Choice) -> Bool {
   version = version_for(campaign, choice)
-  every report in @notices {
-    is_read_during_claims(report, version) and is_read_with_claims_uncovered(report, version)
-  }
+  every report in @notices { is_read_with_claims_in_view(report, version) }
 }
 
 // Whether the layer ever draws a dot that someone watching the whole master would be shown.
