@@ -6,6 +6,7 @@ import ./src/campaign
 import ./src/change
 import ./src/cut
 import ./src/failure
+import ./src/fault
 import ./src/layer
 import ./src/layout
 import ./src/limits
@@ -17,7 +18,6 @@ import ./src/smallprint as checker
 import ./src/span
 import ./src/track
 import ./src/units
-import ./src/version
 
 // What a designer supplies.
 pub type Campaign = campaign.Campaign
@@ -62,8 +62,8 @@ pub type Report = checker.Report
 pub type VersionReport = checker.VersionReport
 pub type NoticeReport = notice.NoticeReport
 pub type Failure = failure.Failure
-pub type Fault = version.Fault
-pub type Obstruction = version.Obstruction
+pub type Fault = fault.Fault
+pub type Obstruction = fault.Obstruction
 pub type Mistake = mistake.Mistake
 pub type Part = mistake.Part
 pub type LimitName = limits.LimitName

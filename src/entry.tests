@@ -103,7 +103,7 @@ test "a claim's frames are those that the version's layouts leave it" {
     == ["PASS (with longer)", "no notice is required"]
 }
 
-test "reading stops on the frame when a card hides the claim" {
+test "reading stops on the frame when a card covers the claim" {
   expect lines_for(tv, with_terms_from(end_card(), 150))
     == ["PASS", "terms (during offer): takes 100 frames, readable for 100 (150-249)"]
   expect lines_for(tv, with_terms_from(end_card(), 151)) == [
@@ -177,7 +177,7 @@ test "a card that a layout moves covers the claim, in a cut that repeats and reo
   ]
 }
 
-test "a claim that's covered throughout is still kept, and each layer that hides it is named" {
+test "a claim that's covered throughout is still kept, and each layer that covers it is named" {
   var campaign = end_card()
   campaign.cuts[0].segments[0].first = 250
   wipe = Layer { ..layer_in(campaign, "card"), name: "wipe", first: 300 }
@@ -227,7 +227,7 @@ test "ranges that begin together come in the order in which their faults first o
   ]
 }
 
-test "a notice's box can hide its own claim" {
+test "a notice's box can cover its own claim" {
   var campaign = early_terms()
   layer_in(edit campaign, "offer") = Layer { ..layer_in(campaign, "offer"), y: 900, height: 150 }
   expect lines_for(tv, campaign) == [

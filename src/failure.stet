@@ -1,16 +1,17 @@
 // Gathers a notice's faults into ranges of frames.
 import ./cut { are_master_spans, master_spans }
-import ./entry { Entry, entry_faults, has_entry_fault, is_judged }
+import ./entry { Entry, is_judged }
+import ./fault { Fault, entry_faults, has_fault }
 import ./span { Span }
 import ./units { Frame }
-import ./version { Fault, Version }
+import ./version { Version }
 
 // A range of the cut's frames that share a fault, and where to find those frames in the master.
 pub data Failure { fault: Fault, frames: Span, master_frames: List<Span> }
 
 // A frame that's skipped has no faults.
 spec fn counts_against(version: Version, entry: Entry, position: Size, fault: Fault) -> Bool {
-  is_judged(version, entry, position) and has_entry_fault(version, entry, position, fault)
+  is_judged(version, entry, position) and has_fault(version, entry, position, fault)
 }
 
 // Whether the fault holds on all of the failure's frames and on neither of those beside them, and

@@ -88,7 +88,7 @@ internal fn Layer.shows_in(self, area: Rect, frame: Frame) -> Bool {
 }
 
 // Whether the layer is opaque, and its box takes in all of `area`.
-internal fn Layer.blots_out(self, area: Rect, frame: Frame) -> Bool {
+internal fn Layer.covers_all_of(self, area: Rect, frame: Frame) -> Bool {
   claim if area.has_area() {
     result
       == (@pose_at(frame) is some(drawn) and drawn.opacity == 100 and every dot: Dot {

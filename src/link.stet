@@ -2,7 +2,8 @@
 part specs/link, proofs/link
 
 import json { Json }
-import ./entry { Entry, is_entry_readable, is_judged }
+import ./entry { Entry, is_judged }
+import ./fault { is_readable }
 import ./layer { Layer }
 import ./notice { NoticeReport, can_be_read, check_notice, read_notice_is_seen }
 import ./rect { Dot, Rect }

@@ -142,7 +142,7 @@ test "memory doesn't grow with layers times frames, whatever the layers are for"
 test "memory doesn't grow with claims times frames, when each claim has its own entry" {
   set_time_limit(120s)
 
-  // The claims lie on one another, so if they're opaque, each hides the one before it.
+  // The claims lie on one another, so if they're opaque, each covers the one before it.
   (opacity, expected) = each((99, 100), (100, 1))
   passed = tasks.isolated(limits: tasks.Limits { memory: 1 << 20 }, () => {
     claims = List.filled_by(100, at => Layer {

@@ -1,10 +1,11 @@
 // Steps through a version's frames, and says whether one notice can be read for long enough.
 import json { Json }
-import ./entry { Entry, entry_faults, is_entry_readable, is_judged }
+import ./entry { Entry, is_judged }
 import ./failure { Failure, are_all_failures, are_in_order, find_failures }
+import ./fault { entry_faults, is_readable }
 import ./reading { TextSize, is_long_enough }
 import ./span { Span, is_run, longest_run }
-import ./version { Version, is_readable }
+import ./version { Version }
 
 pub data NoticeReport {
   notice: Text,
@@ -28,7 +29,7 @@ pub fn NoticeReport.readable_frames(self) -> Int {
 spec fn is_readable_throughout(version: Version, entry: Entry, span: Span) -> Bool {
   opaque
   span.last < version.timeline.size and every position in span.first..=span.last {
-    is_judged(version, entry, position) and is_entry_readable(version, entry, position)
+    is_judged(version, entry, position) and is_readable(version, entry, position)
   }
 }
 
@@ -116,7 +117,7 @@ pub fn check_notice(version: Version, entry: Entry) -> NoticeReport {
 
   longest = longest_run(readable)
   prove if longest is some(span) {
-    is_readable(version, entry.notice, span.first)
+    is_readable(version, entry, span.first)
       and version.layers[entry.notice].shows_in(version.picture, version.timeline[span.first])
   }
 
@@ -161,7 +162,7 @@ internal proof fn read_notice_is_seen(version: Version, entry: Entry) {
   prove every span: Span {
     if entry.fits(version) and is_readable_throughout(version, entry, span) {
       is_judged(version, entry, span.first)
-        and is_readable(version, entry.notice, span.first)
+        and is_readable(version, entry, span.first)
         and version.layers[entry.notice].shows_in(version.picture, version.timeline[span.first])
     }
   }

@@ -1,9 +1,9 @@
 import tasks
 import ./cut { Timeline }
+import ./fault { Fault, Obstruction }
 import ./layer { Keyframes, Layer }
 import ./samples { logo, offer, terms, version_of }
 import ./track { Keyframe }
-import ./version { Fault, Obstruction }
 
 const ten_frames: Timeline = [0, 1, 2, 3, 4, 5, 6, 7, 8, 9]
 const under_logo: Fault = :covered(Obstruction { layer: "logo" })

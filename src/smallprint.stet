@@ -62,7 +62,7 @@ pub fn check_campaign(campaign: Campaign) -> Report {
   }
 
   // Where a channel asks for it, a frame without a claim never counts toward reading its notice.
-  // Nor does one on which an opaque layer hides the whole claim.
+  // Nor does one on which an opaque layer covers the whole claim.
   claim if succeeds {
     every at, version in result.versions {
       if version.during_claim { version.keeps_to_claims(campaign, all_choices(campaign)[at]) }

@@ -1,10 +1,10 @@
 // Writes a report for a person to read.
 import printf
 import ./failure { Failure }
+import ./fault { Fault }
 import ./notice { NoticeReport }
 import ./smallprint { Report }
 import ./span { Span }
-import ./version { Fault }
 
 pub fn summarize(report: Report) -> Text {
   var lines = List<Text>()

@@ -207,7 +207,7 @@ proof fn report_keeps_to_claim(
   prove every position, frame in version.timeline {
     if entry.during is some(at)
         and is_judged(version, entry, position)
-        and is_entry_readable(version, entry, position) {
+        and is_readable(version, entry, position) {
       is_in_view(version, version.layers[at].name, frame)
     }
   } by {
@@ -217,7 +217,7 @@ proof fn report_keeps_to_claim(
 
 proof fn read_claim_is_in_view(version: Version, entry: Entry, position: Size) {
   require entry.fits(version), position < version.timeline.size
-  require is_judged(version, entry, position), is_entry_readable(version, entry, position)
+  require is_judged(version, entry, position), is_readable(version, entry, position)
   claim if entry.during is some(at) {
     is_in_view(version, version.layers[at].name, version.timeline[position])
   }

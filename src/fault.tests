@@ -1,9 +1,10 @@
+import ./cut { Timeline }
 import ./layer { Keyframes }
 import ./samples { logo, terms, version_of }
 import ./track { Keyframe }
 
 fn faults_of(layers: [Layer], notice: Size = 0) -> List<Fault> {
-  version_of(layers, [0]).faults(notice, 0)
+  entry_faults(version_of(layers, [0]), Entry { notice }, 0)
 }
 
 fn covered_by(layer: Str) -> Fault { :covered(Obstruction { layer }) }
@@ -44,7 +45,9 @@ test "a layer that's behind, invisible or only touching doesn't cover a notice" 
 fn moving_positions(notice: Layer, timeline: Timeline) -> List<Int> {
   layers = [notice]
   version = version_of(layers, timeline)
-  List.filled_by(timeline.size, at => at).filter(at => version.faults(0, at).has(:moving))
+  List
+    .filled_by(timeline.size, at => at)
+    .filter(at => entry_faults(version, Entry { notice: 0 }, at).has(:moving))
 }
 
 test "movement is measured from the cut's previous frame" {
@@ -77,5 +80,5 @@ test "a panel that grows away from a notice's edge never covers it" {
   }
 
   layers = [terms, Layer { ..logo, keyframes: growing }]
-  expect version_of(layers, [each(0..17)]).faults(0, 0) == []
+  expect entry_faults(version_of(layers, [each(0..17)]), Entry { notice: 0 }, 0) == []
 }
