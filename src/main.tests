@@ -5,6 +5,8 @@ import ./samples {
   tv_spot,
 }
 
+const readme: [u8] = embed "../README.md"
+const offer_json: [u8] = embed "../examples/offer.json"
 const broadband_report: [u8] = embed "../examples/broadband.txt"
 const layouts_report: [u8] = embed "../examples/layouts.txt"
 const during_claim_report: [u8] = embed "../examples/during_claim.txt"
@@ -38,6 +40,20 @@ pub fn spot_fails(detail: Str, failure: Str) -> CommandResult {
 // Runs the command on the example, with one piece of its text replaced.
 fn run_edited(from: Str, to: Str) -> CommandResult {
   run_command("", input: broadband_json.utf8_lossy().replace(from, to))
+}
+
+// Returns README.md's first block of code in this language.
+fn shown_in_readme(language: Str) -> Text {
+  readme.utf8_lossy().split_text("```{language}\n")[1].split_text("```")[0]
+}
+
+test "README.md's first campaign gets the report that it shows" with scenarios {
+  expect shown_in_readme("json") == offer_json.utf8_lossy()
+  expect shown_in_readme("sh").ends_with("\ntmp/smallprint examples/offer.json\n")
+  scenarios.run(main, autostart: false, files: [("examples/offer.json", offer_json)], () => {
+    expect run_command("examples/offer.json")
+      == CommandResult { exit_code: 1, stdout: shown_in_readme("text") }
+  })
 }
 
 test "the example's report, from a file or standard input" with scenarios {
