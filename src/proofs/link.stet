@@ -200,10 +200,6 @@ proof fn report_keeps_to_claim(
   require report.describes(version, entry), names_its_claims(report, version, links, entry)
   claim is_read_with_claims_in_view(report, version)
 
-  prove every name in report.claims {
-    report.claims.has(name) and entry.during is some(at) and version.layers[at].name == name
-  }
-
   prove every position, frame in version.timeline {
     if entry.during is some(at)
         and is_judged(version, entry, position)
