@@ -9,9 +9,11 @@ pub data Entry {
 
 // Whether the version has the entry's layers.
 pub fn Entry.fits(self, version: Version) -> Bool {
-  @notice < version.layers.size and (@during else 0) < version.layers.size
+  if @during is some(claim_layer) and claim_layer >= version.layers.size { return false }
+  @notice < version.layers.size
 }
 
+// Whether a frame counts for or against the entry. The others are skipped.
 pub fn Entry.judges(self, version: Version, position: Size) -> Bool {
   require @fits(version), position < version.timeline.size
   claim result == is_judged(version, self, position)
@@ -20,7 +22,6 @@ pub fn Entry.judges(self, version: Version, position: Size) -> Bool {
   version.shows(claim_layer, position)
 }
 
-// Whether a frame counts for or against the entry. The others are skipped.
 pub spec fn is_judged(version: Version, entry: Entry, position: Size) -> Bool {
   opaque
   claim_layer = entry.during else return true
